@@ -1,0 +1,101 @@
+// The three kinds of cell in their local coordinates, and the weights that blend their corners.
+// Corners are in VTK's order, and each local coordinate runs from 0 to 1.
+
+import vectors { Vec3, vec3 }
+
+pub type Point = Vec3<F64>
+
+pub table Shape | corner_count: Int {
+  quad          | 4
+  wedge         | 6
+  brick         | 8
+}
+
+pub const max_corners = 8
+
+// A quadrilateral's corners are the first four.
+const brick_corners: List<Point> = [
+  vec3(0.0, 0.0, 0.0),
+  vec3(1.0, 0.0, 0.0),
+  vec3(1.0, 1.0, 0.0),
+  vec3(0.0, 1.0, 0.0),
+  vec3(0.0, 0.0, 1.0),
+  vec3(1.0, 0.0, 1.0),
+  vec3(1.0, 1.0, 1.0),
+  vec3(0.0, 1.0, 1.0),
+]
+
+const wedge_corners: List<Point> = [
+  vec3(0.0, 0.0, 0.0),
+  vec3(1.0, 0.0, 0.0),
+  vec3(0.0, 1.0, 0.0),
+  vec3(0.0, 0.0, 1.0),
+  vec3(1.0, 0.0, 1.0),
+  vec3(0.0, 1.0, 1.0),
+]
+
+// Returns the local coordinates of each corner.
+pub fn Shape.corners(self) -> [Point] {
+  match self {
+    :quad => brick_corners[..4]
+    :wedge => wedge_corners[..]
+    :brick => brick_corners[..]
+  }
+}
+
+pub fn Shape.center(self) -> Point {
+  match self {
+    :quad => vec3(0.5, 0.5, 0.0)
+    :wedge => vec3(1.0 / 3.0, 1.0 / 3.0, 0.5)
+    :brick => vec3(0.5, 0.5, 0.5)
+  }
+}
+
+// Says whether local coordinates are in the cell or on its boundary.
+pub fn Shape.contains(self, local: Point) -> Bool {
+  (r, s, t) = (local.x, local.y, local.z)
+  match self {
+    :quad => 0.0 <= r <= 1.0 and 0.0 <= s <= 1.0 and t == 0.0
+    :wedge => 0.0 <= r <= 1.0 and 0.0 <= s <= 1.0 - r and 0.0 <= t <= 1.0
+    :brick => 0.0 <= r <= 1.0 and 0.0 <= s <= 1.0 and 0.0 <= t <= 1.0
+  }
+}
+
+// Brings back local coordinates that rounding has pushed over the cell's boundary.
+pub fn Shape.confine(self, local: Point) -> Point {
+  claim @contains(result)
+  claim if @contains(local) { result == local }
+
+  r = between_zero_and(1.0, local.x)
+  match self {
+    :quad => vec3(r, between_zero_and(1.0, local.y), 0.0)
+    :wedge => vec3(r, between_zero_and(1.0 - r, local.y), between_zero_and(1.0, local.z))
+    :brick => vec3(r, between_zero_and(1.0, local.y), between_zero_and(1.0, local.z))
+  }
+}
+
+fn between_zero_and(high: F64, value: F64) -> F64 {
+  if value > high { high } else if value > 0.0 { value } else { 0.0 }
+}
+
+// Returns each corner's weight, followed by zeros if the shape has fewer than eight corners.
+pub fn Shape.weights(self, local: Point) -> [F64; max_corners] {
+  claim if @contains(local) { are_sound_weights(result) }
+  claim every corner in @corner_count..max_corners { result[corner] == 0.0 }
+
+  (r, s, t) = (local.x, local.y, local.z)
+  if self is :wedge {
+    first = 1.0 - r - s
+    return [first * (1.0 - t), r * (1.0 - t), s * (1.0 - t), first * t, r * t, s * t, 0.0, 0.0]
+  }
+
+  (a, b, c, d) = ((1.0 - r) * (1.0 - s), r * (1.0 - s), r * s, (1.0 - r) * s)
+  if self is :quad { return [a, b, c, d, 0.0, 0.0, 0.0, 0.0] }
+  [a * (1.0 - t), b * (1.0 - t), c * (1.0 - t), d * (1.0 - t), a * t, b * t, c * t, d * t]
+}
+
+// No weight is negative, and they sum to one, apart from rounding.
+pub spec fn are_sound_weights(w: [F64; max_corners]) -> Bool {
+  total = w[0] + w[1] + w[2] + w[3] + w[4] + w[5] + w[6] + w[7]
+  (total - 1.0).abs() <= 1e-14 and every weight in w { weight >= 0.0 }
+}
