@@ -43,6 +43,51 @@ pub fn Shape.corners(self) -> [Point] {
   }
 }
 
+// The local coordinates `origin + first * a + second * b`, where a and b run from 0 to 1. On a
+// triangle, their sum is at most 1 too. `outward` points out of the cell.
+pub data Face { origin: Point, first: Point, second: Point, outward: Point, is_triangle: Bool }
+
+const zero = vec3(0.0, 0.0, 0.0)
+const r_axis = vec3(1.0, 0.0, 0.0)
+const s_axis = vec3(0.0, 1.0, 0.0)
+const t_axis = vec3(0.0, 0.0, 1.0)
+
+const quad_faces: List<Face> = [square(zero, r_axis, s_axis, -t_axis)]
+
+const wedge_faces: List<Face> = [
+  square(zero, s_axis, t_axis, -r_axis),
+  square(zero, r_axis, t_axis, -s_axis),
+  square(r_axis, s_axis - r_axis, t_axis, r_axis + s_axis),
+  triangle(zero, -t_axis),
+  triangle(t_axis, t_axis),
+]
+
+const brick_faces: List<Face> = [
+  square(zero, s_axis, t_axis, -r_axis),
+  square(r_axis, s_axis, t_axis, r_axis),
+  square(zero, r_axis, t_axis, -s_axis),
+  square(s_axis, r_axis, t_axis, s_axis),
+  square(zero, r_axis, s_axis, -t_axis),
+  square(t_axis, r_axis, s_axis, t_axis),
+]
+
+fn square(origin: Point, first: Point, second: Point, outward: Point) -> Face {
+  Face { origin, first, second, outward, is_triangle: false }
+}
+
+fn triangle(origin: Point, outward: Point) -> Face {
+  Face { origin, first: r_axis, second: s_axis, outward, is_triangle: true }
+}
+
+// A quadrilateral is its own only face.
+pub fn Shape.faces(self) -> [Face] {
+  match self {
+    :quad => quad_faces[..]
+    :wedge => wedge_faces[..]
+    :brick => brick_faces[..]
+  }
+}
+
 pub fn Shape.center(self) -> Point {
   match self {
     :quad => vec3(0.5, 0.5, 0.0)
