@@ -1,0 +1,127 @@
+// A cell in space, and Newton's method on its mapping from local coordinates.
+
+import ./linear { Linear }
+import ./shape { Point, Shape, max_corners }
+
+// A cell, or a piece of one. Its corners are measured from the query point, so that precision
+// doesn't depend on how far the mesh is from the origin. Those past the shape's count are unused.
+pub data Patch { shape: Shape, corners: [Point; max_corners] }
+
+// Where Newton's method stopped, and how far that is from the query point. No part of the patch is
+// nearer than `clearance`, whether or not the method converged.
+pub data Descent { local: Point, distance: F64, clearance: F64, iterations: Int }
+
+// Newton's method squares its error, so a step this short, in local coordinates, is the last that
+// changes anything.
+const last_step = 1e-8
+
+// A step that makes the gap wider is halved up to this many times.
+const max_halvings = 10
+
+// Runs Newton's method from `start`, toward the query point or the nearest that it can get. It
+// stops early once the whole patch is known to be farther off than `reach`.
+pub fn Patch.descend(self, start: Point, reach: F64, max_iterations: Int) -> Descent {
+  require max_iterations >= 1
+
+  claim 1 <= result.iterations <= max_iterations
+  claim if @shape.contains(start) { @shape.contains(result.local) }
+
+  mapping = @mapping()
+  var here = mapping.linear_at(start), clearance = 0.0, iterations = 0
+  while iterations < max_iterations {
+    iterations += 1
+    step = here.step(@shape)
+    clearance = max(clearance, @clearance_along(step.gap))
+    if clearance > reach { break }
+
+    move = step.local - here.local
+    here = mapping.advance(here, move) else break
+    if move.max_abs_component() <= last_step { break }
+  }
+
+  Descent { local: here.local, distance: here.gap.length(), clearance, iterations }
+}
+
+// Returns how far the whole patch is behind the query point, looking along `direction`. However
+// warped a patch is, it lies within the convex hull of its corners, so only they need testing.
+fn Patch.clearance_along(self, direction: Point) -> F64 {
+  length = direction.length()
+  if not length > 0.0 { return 0.0 }
+
+  var least = F64.infinity()
+  for corner in @corners[..@shape.corner_count] {
+    behind = -corner.dot(direction)
+    if behind < least { least = behind }
+  }
+
+  least / length
+}
+
+// A patch's mapping as a polynomial in the local coordinates r, s and t. Each field is the
+// coefficient of the term that it's named for.
+type Mapping {
+  shape: Shape,
+  constant: Point,
+  r: Point,
+  s: Point,
+  t: Point,
+  rs: Point,
+  rt: Point,
+  st: Point,
+  rst: Point,
+}
+
+fn Patch.mapping(self) -> Mapping {
+  [a, b, c, d, e, f, g, h] = @corners
+  (bottom, top) = match @shape {
+    :quad => (bilinear(a, b, c, d), bilinear(a, b, c, d))
+    :wedge => ([a, b - a, c - a, Point.zero()], [d, e - d, f - d, Point.zero()])
+    :brick => (bilinear(a, b, c, d), bilinear(e, f, g, h))
+  }
+
+  Mapping {
+    shape: @shape,
+    constant: bottom[0],
+    r: bottom[1],
+    s: bottom[2],
+    rs: bottom[3],
+    t: top[0] - bottom[0],
+    rt: top[1] - bottom[1],
+    st: top[2] - bottom[2],
+    rst: top[3] - bottom[3],
+  }
+}
+
+// Returns a quadrilateral's coefficients of 1, r, s and rs.
+fn bilinear(a: Point, b: Point, c: Point, d: Point) -> [Point; 4] {
+  [a, b - a, d - a, (c - d) - (b - a)]
+}
+
+fn Mapping.linear_at(self, local: Point) -> Linear {
+  (r, s, t) = (local.x, local.y, local.z)
+  twist = @rs + @rst * t
+  side = @s + @st * t
+  along_r = @r + @rt * t + twist * s
+  Linear {
+    local,
+    gap: -(@constant + @t * t + side * s + along_r * r),
+    along_r,
+    along_s: side + twist * r,
+    along_t: @t + @st * s + (@rt + @rst * s) * r,
+  }
+}
+
+// Makes as much of a move as narrows the gap, or returns none if no part that it tries does.
+fn Mapping.advance(self, from: Linear, move: Point) -> Linear? {
+  claim if result is some(next) { @shape.contains(next.local) }
+
+  var part = move
+  for _ in 0..=max_halvings {
+    next = @linear_at(@shape.confine(from.local + part))
+    if next.gap.length_squared() < from.gap.length_squared() { return next }
+    if part.max_abs_component() <= last_step { break }
+    part = part * 0.5
+  }
+
+  none
+}
