@@ -42,6 +42,13 @@ pub fn Patch.descend(self, start: Point, reach: F64, max_iterations: Int) -> Des
   Descent { local: here.local, distance: here.gap.length(), clearance, iterations }
 }
 
+// Returns how far any corner is from the query point along any axis.
+pub fn Patch.largest_offset(self) -> F64 {
+  var largest = Point.zero()
+  for corner in @corners[..@shape.corner_count] { largest = largest.max(corner.abs()) }
+  largest.max_abs_component()
+}
+
 // Returns how far the whole patch is behind the query point, looking along `direction`. However
 // warped a patch is, it lies within the convex hull of its corners, so only they need testing.
 fn Patch.clearance_along(self, direction: Point) -> F64 {

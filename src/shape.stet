@@ -88,6 +88,32 @@ pub fn Shape.faces(self) -> [Face] {
   }
 }
 
+// A way to halve a cell into two of its own shape: the edges to cut, each as a pair of corners.
+pub type Cut = List<(Int, Int)>
+
+const quad_cuts: List<Cut> = [[(0, 1), (3, 2)], [(0, 3), (1, 2)]]
+
+const wedge_cuts: List<Cut> = [
+  [(0, 1), (3, 4)],
+  [(1, 2), (4, 5)],
+  [(2, 0), (5, 3)],
+  [(0, 3), (1, 4), (2, 5)],
+]
+
+const brick_cuts: List<Cut> = [
+  [(0, 1), (3, 2), (4, 5), (7, 6)],
+  [(0, 3), (1, 2), (4, 7), (5, 6)],
+  [(0, 4), (1, 5), (2, 6), (3, 7)],
+]
+
+pub fn Shape.cuts(self) -> [Cut] {
+  match self {
+    :quad => quad_cuts[..]
+    :wedge => wedge_cuts[..]
+    :brick => brick_cuts[..]
+  }
+}
+
 pub fn Shape.center(self) -> Point {
   match self {
     :quad => vec3(0.5, 0.5, 0.0)

@@ -1,0 +1,115 @@
+// Decides whether one cell holds a point.
+//
+// That Newton's method stopped short of a point doesn't show that the point is outside. A cell
+// only says so once a plane separates the point from each of its pieces. A piece that neither
+// reaches the point nor is separated from it is halved, and each half is tried again.
+
+import ./patch { Patch }
+import ./shape { Cut, Point, Shape, max_corners }
+
+// A cell's corners in space. Those past the shape's count are unused.
+pub data Geometry { shape: Shape, corners: [Point; max_corners] }
+
+pub type Verdict = accepts(Point) | outside | not_converged
+
+// A point at just the tolerance from a curved face could take any amount of work to decide. So
+// where Newton's method doesn't reach it, a point this share of the tolerance away may be outside.
+const sure_share = 0.9
+
+// What rounding may have added to a clearance, as a share of the largest offset to a corner.
+const rounding_share = 32.0 * F64.epsilon()
+
+// Newton's method seldom needs half as many, so after these it's quicker to halve the piece.
+const iterations_per_piece = 16
+
+// Returns the position that the weights at `local` blend the corners to.
+pub fn Geometry.position_at(self, local: Point) -> Point {
+  weights = @shape.weights(local)
+  var position = Point.zero()
+  for corner in 0..@shape.corner_count { position += @corners[corner] * weights[corner] }
+  position
+}
+
+pub fn Geometry.distance_at(self, local: Point, position: Point) -> F64 {
+  (@position_at(local) - position).length()
+}
+
+// Looks for local coordinates within `tolerance` of `position`, in at most `max_iterations` of
+// Newton's method over all the pieces.
+pub fn Geometry.verdict(self, position: Point, tolerance: F64, max_iterations: Int) -> Verdict {
+  claim if result is :accepts(local) {
+    @shape.contains(local) and @distance_at(local, position) <= tolerance
+  }
+
+  var piece = Piece.whole(@seen_from(position)), waiting = List<Piece>()
+  var iterations_left = max_iterations
+  rounding = rounding_share * piece.patch.largest_offset()
+  while iterations_left > 0 {
+    decreases iterations_left
+
+    limit = min(iterations_left, iterations_per_piece)
+    descent = piece.patch.descend(@shape.center(), tolerance + rounding, limit)
+    iterations_left -= descent.iterations
+    if descent.distance <= tolerance {
+      local = @shape.confine(piece.in_cell.position_at(descent.local))
+      if @distance_at(local, position) <= tolerance { return :accepts(local) }
+    }
+
+    if descent.clearance > sure_share * tolerance + rounding {
+      piece = waiting.pop() else return :outside
+    } else {
+      waiting.push(piece.split_off())
+    }
+  }
+
+  :not_converged
+}
+
+fn Geometry.seen_from(self, position: Point) -> Patch {
+  var corners = [Point.zero(); max_corners]
+  for corner in 0..@shape.corner_count { corners[corner] = @corners[corner] - position }
+  Patch { shape: @shape, corners }
+}
+
+// Part of a cell. The corners of `in_cell` are the whole cell's local coordinates.
+type Piece { patch: Patch, in_cell: Geometry }
+
+fn Piece.whole(patch: Patch) -> Piece {
+  var corners = [Point.zero(); max_corners]
+  for corner, local in patch.shape.corners() { corners[corner] = local }
+  Piece { patch, in_cell: Geometry { shape: patch.shape, corners } }
+}
+
+// Keeps one half of the piece, and returns the other. It cuts the longest edge, since cutting a
+// thin cell through its thickness would only double the pieces that are near the point.
+fn Piece.split_off(edit self) -> Piece {
+  shape = @patch.shape
+  cut = shape.cuts().max_by(each_cut => longest_edge(@patch.corners, each_cut))
+    else panic("every shape has a cut")
+
+  Piece {
+    patch: Patch { shape, corners: split_corners(edit @patch.corners, cut) },
+    in_cell: Geometry { shape, corners: split_corners(edit @in_cell.corners, cut) },
+  }
+}
+
+fn longest_edge(corners: [Point], cut: Cut) -> F64 {
+  var longest = 0.0
+  for (from, to) in cut {
+    longest = max(longest, (corners[to] - corners[from]).length_squared())
+  }
+
+  longest.sqrt()
+}
+
+// Leaves one half's corners in place, and returns the other's.
+fn split_corners(edit corners: [Point; max_corners], cut: Cut) -> [Point; max_corners] {
+  var other = corners
+  for (from, to) in cut {
+    middle = (corners[from] + corners[to]) * 0.5
+    corners[to] = middle
+    other[from] = middle
+  }
+
+  other
+}

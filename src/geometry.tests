@@ -1,0 +1,94 @@
+import arrays
+import random
+import vectors { vec3 }
+import ./samples { plain_position, random_local, random_offset, warped_corners }
+
+const tolerance = 1e-12
+const plenty = 2000
+
+fn cell_of(shape: Shape, corners: [Point]) -> Geometry {
+  Geometry { shape, corners: arrays.filled_by(i => corners[i % corners.size]) }
+}
+
+fn expect_own_points_accepted(edit rng: random.Rng, shape: Shape, corners: [Point]) {
+  for _ in 0..20 {
+    position = plain_position(corners, random_local(edit rng, shape))
+    verdict = cell_of(shape, corners).verdict(position, tolerance, plenty)
+    expect verdict is :accepts(local)
+      and (plain_position(corners, local) - position).length() <= tolerance + 1e-14
+  }
+}
+
+// Turns a point so that no face of a cell is square to an axis.
+fn tilt(p: Point) -> Point {
+  (vec3(2.0, 2.0, -1.0) * p.x + vec3(-1.0, 2.0, 2.0) * p.y + vec3(2.0, -1.0, 2.0) * p.z) / 3.0
+}
+
+// The bottom and the top are saddles, `thickness` apart.
+fn saddle(local: Point, thickness: F64) -> Point {
+  tilt(vec3(local.x, local.y, 0.5 * local.x * local.y + thickness * local.z))
+}
+
+test "a cell accepts all its points, even if it folds over itself" (shape: Shape, seed: u32) {
+  var rng = random.new(seed)
+  for warp in [0.3, 0.6, 2.0] {
+    corners = warped_corners(edit rng, shape, warp)
+    expect_own_points_accepted(edit rng, shape, corners)
+  }
+}
+
+test "a cell accepts all its points when corners coincide" (shape: Shape, seed: u32) {
+  var rng = random.new(seed)
+  var corners = warped_corners(edit rng, shape, 0.2)
+  for _ in 0..4 {
+    (from, to) = (rng.below(corners.size), rng.below(corners.size))
+    corners[to] = corners[from]
+    expect_own_points_accepted(edit rng, shape, corners)
+  }
+}
+
+test "a sheet, a needle or a flat cell accepts all its points" (shape: Shape, seed: u32) {
+  var rng = random.new(seed)
+  for scale in [vec3(1.0, 1.0, 1e-7), vec3(1e-7, 1.0, 1e-7), vec3(1.0, 1.0, 0.0), Point.zero()] {
+    corners = warped_corners(edit rng, shape, 0.2).map(corner => tilt(corner.times(scale)))
+    expect_own_points_accepted(edit rng, shape, corners)
+  }
+}
+
+test "a point just beyond a twisted face is outside, however thin the cell" (seed: u32) {
+  var rng = random.new(seed)
+  for thickness in [1.0, 1e-3, 1e-7] {
+    cell = cell_of(:brick, Shape.brick.corners().map(corner => saddle(corner, thickness)))
+    for beyond in [1e-2, 1e-6, 3.0 * tolerance] {
+      position = saddle(vec3(rng.float(), rng.float(), 1.0), thickness + beyond)
+      expect cell.verdict(position, tolerance, plenty) == :outside
+    }
+  }
+}
+
+test "a point anywhere near a warped cell is decided" (shape: Shape, seed: u32) {
+  var rng = random.new(seed)
+  cell = cell_of(shape, warped_corners(edit rng, shape, 0.6))
+  for _ in 0..20 {
+    position = shape.center() + random_offset(edit rng, 1.0)
+    expect cell.verdict(position, tolerance, plenty) != :not_converged
+  }
+}
+
+test "a point of the cell is never outside for want of iterations" (shape: Shape, seed: u32) {
+  var rng = random.new(seed)
+  corners = warped_corners(edit rng, shape, 1.0)
+  position = plain_position(corners, random_local(edit rng, shape))
+  for iterations in 1..20 {
+    expect cell_of(shape, corners).verdict(position, tolerance, iterations) != :outside
+  }
+}
+
+test "a cell whose Jacobian is singular at the center still decides" {
+  // The top is the bottom turned half way around, so the cell's waist is a single point.
+  corners = Shape.brick.corners().map(c => if c.z == 0.0 { c } else { vec3(1.0, 1.0, 2.0) - c })
+  cell = cell_of(:brick, corners)
+  expect cell.verdict(vec3(0.6, 0.5, 0.25), tolerance, plenty) is :accepts(_)
+  expect cell.verdict(vec3(0.6, 0.5, 0.5), tolerance, plenty) == :outside
+  expect cell.verdict(vec3(0.6, 0.5, 0.5), tolerance, 1) == :not_converged
+}
