@@ -1,0 +1,30 @@
+// Bounding boxes whose sides are square to the axes.
+
+import vectors { vec3 }
+import ./shape { Point }
+
+pub data Bounds { low: Point, high: Point }
+
+// Returns the box that has no point, which a union leaves out.
+pub fn Bounds.empty() -> Bounds {
+  far = F64.infinity()
+  Bounds { low: vec3(far, far, far), high: vec3(-far, -far, -far) }
+}
+
+pub fn Bounds.at(point: Point) -> Bounds { Bounds { low: point, high: point } }
+
+pub fn Bounds.has(self, point: Point) -> Bool { is_below(@low, point) & is_below(point, @high) }
+
+// A search can't predict these comparisons, so `&` makes them all without branching.
+fn is_below(a: Point, b: Point) -> Bool { (a.x <= b.x) & (a.y <= b.y) & (a.z <= b.z) }
+
+pub fn Bounds.union(self, other: Bounds) -> Bounds {
+  Bounds { low: @low.min(other.low), high: @high.max(other.high) }
+}
+
+pub fn Bounds.padded(self, margin: F64) -> Bounds {
+  padding = vec3(margin, margin, margin)
+  Bounds { low: @low - padding, high: @high + padding }
+}
+
+pub fn Bounds.center(self) -> Point { (@low + @high) * 0.5 }

@@ -1,0 +1,89 @@
+// A tree of numbered bounding boxes, which narrows a search to the few cells near a point.
+
+import sorted
+import ./bounds { Bounds }
+import ./shape { Point }
+
+// This has to be a power of two, for `arrange` to keep each node's children together.
+const fanout = 4
+
+// `bounds` encloses all the boxes under the node, and `lowest` is the least of their numbers.
+data Node { bounds: Bounds, lowest: Int }
+
+// The first level has a node for each box. In each later one, node i encloses the `fanout` nodes
+// that start at `i * fanout` in the level before.
+pub type BoxTree { levels: List<List<Node>> }
+
+// A box's number is its position in `boxes`.
+pub fn BoxTree.new(boxes: [Bounds]) -> BoxTree {
+  var levels: List<List<Node>> = [leaves_for(boxes)]
+  while levels[levels.size - 1].size > fanout { levels.push(parents_of(levels[levels.size - 1])) }
+  BoxTree { levels }
+}
+
+// Returns the numbers under `limit` of the boxes that have the point, in rising order.
+pub fn BoxTree.holding(self, point: Point, limit: Int) -> List<Int> {
+  // The last level's nodes are the children of a node 0 that isn't stored.
+  var found: List<Int> = [0], parents = List<Int>()
+  for level in reverse @levels {
+    swap(edit found, edit parents)
+    find_children(level, parents, point, limit, edit found)
+  }
+
+  var numbers = found.map(leaf => @levels[0][leaf].lowest)
+  numbers.sort()
+  numbers
+}
+
+fn Node.may_hold(self, point: Point, limit: Int) -> Bool { (@lowest < limit) & @bounds.has(point) }
+
+// Replaces `found` with those children of `parents` that may hold the point.
+fn find_children(level: [Node], parents: [Int], point: Point, limit: Int, edit found: List<Int>) {
+  found.clear()
+  for parent in parents {
+    for child in parent * fanout..min((parent + 1) * fanout, level.size) {
+      if level[child].may_hold(point, limit) { found.push(child) }
+    }
+  }
+}
+
+fn parents_of(level: [Node]) -> List<Node> {
+  empty = Node { bounds: Bounds.empty(), lowest: Int.max_value() }
+  var parents = List.filled(level.size.ceil_div(fanout), empty)
+  for at, child in level {
+    edit parent = parents[at / fanout]
+    parent.bounds = parent.bounds.union(child.bounds)
+    parent.lowest = min(parent.lowest, child.lowest)
+  }
+
+  parents
+}
+
+data Entry { center: Point, number: Int }
+
+fn leaves_for(boxes: [Bounds]) -> List<Node> {
+  var entries =
+    List.filled_by(boxes.size, number => Entry { center: boxes[number].center(), number })
+  arrange(edit entries)
+  entries.map(entry => Node { bounds: boxes[entry.number], lowest: entry.number })
+}
+
+// Puts boxes that are near each other side by side, by splitting them along their widest axis.
+// The order affects only how fast a search is.
+fn arrange(edit entries: [Entry]) {
+  if entries.size <= fanout { return }
+
+  var spread = Bounds.empty()
+  for entry in entries { spread = spread.union(Bounds.at(entry.center)) }
+  axis = (spread.high - spread.low).dominant_axis()
+
+  var middle = fanout
+  while middle * 2 < entries.size { middle *= 2 }
+  sorted.select_nth(
+    edit entries,
+    middle,
+    (a, b) => a.center.component(axis) < b.center.component(axis),
+  )
+  arrange(edit entries[..middle])
+  arrange(edit entries[middle..])
+}
