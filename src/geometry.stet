@@ -4,6 +4,8 @@
 // only says so once a plane separates the point from each of its pieces. A piece that neither
 // reaches the point nor is separated from it is halved, and each half is tried again.
 
+import ./bounds { Bounds }
+import ./cell { Cell, shape_of }
 import ./patch { Patch }
 import ./shape { Cut, Point, Shape, max_corners }
 
@@ -21,6 +23,19 @@ const rounding_share = 32.0 * F64.epsilon()
 
 // Newton's method seldom needs half as many, so after these it's quicker to halve the piece.
 const iterations_per_piece = 16
+
+pub fn Geometry.of(cell: Cell, points: [Point]) -> Geometry {
+  var corners = [Point.zero(); max_corners]
+  for corner, point in cell.corners() { corners[corner] = points[point] }
+  Geometry { shape: shape_of(cell), corners }
+}
+
+// Returns a box around every position that's within `tolerance` of the cell.
+pub fn Geometry.bounds(self, tolerance: F64) -> Bounds {
+  var bounds = Bounds.empty()
+  for corner in @corners[..@shape.corner_count] { bounds = bounds.union(Bounds.at(corner)) }
+  bounds.padded(tolerance)
+}
 
 // Returns the position that the weights at `local` blend the corners to.
 pub fn Geometry.position_at(self, local: Point) -> Point {

@@ -1,0 +1,158 @@
+import random { Rng }
+import vectors { vec3 }
+import ./src/samples { plain_position, random_local, random_offset }
+
+// The sample meshes have this many unit cells along each side.
+const side = 3
+
+// Returns a block of bricks and pairs of wedges, with quadrilaterals on some of the bricks' faces.
+// Each point is moved by up to `warp` along each axis, and the cells are numbered at random.
+fn mixed_mesh(edit rng: Rng, warp: F64, options: Options = Options {}) -> Mesh {
+  (row, layer) = (side + 1, (side + 1) * (side + 1))
+  points = List.filled_by(layer * row, i => {
+    vec3(F64(i % row), F64(i / row % row), F64(i / layer)) + random_offset(edit rng, warp)
+  })
+
+  var cells = List<Cell>()
+  for column in 0..side * side {
+    is_split = rng.chance(0.5)
+    for level in 0..side {
+      a = column % side + column / side * row + level * layer
+      (b, c, d) = (a + 1, a + row + 1, a + row)
+      if is_split {
+        cells.push(:wedge([a, b, c, a + layer, b + layer, c + layer]))
+        cells.push(:wedge([a, d, c, a + layer, d + layer, c + layer]))
+      } else {
+        cells.push(:brick([a, b, c, d, a + layer, b + layer, c + layer, d + layer]))
+        if rng.chance(0.5) { cells.push(:quad([a, b, c, d])) }
+      }
+    }
+  }
+
+  rng.shuffle(edit cells)
+  Mesh(points, cells, options)
+}
+
+fn unit_cube(options: Options = Options {}) -> Mesh {
+  Mesh(shape.Shape.brick.corners(), [:brick([0, 1, 2, 3, 4, 5, 6, 7])], options)
+}
+
+fn Mesh.corner_points(self, cell: Int) -> List<Point> {
+  @cells[cell].corners().map(point => @points[point])
+}
+
+// A position, and the cell that it should go to.
+data Probe { position: Point, cell: Int }
+
+// Picks a point of a cell. The cells that share it are those with all the corners of the face or
+// edge that it's on, so the lowest-numbered is found without any geometry.
+fn Mesh.random_probe(self, edit rng: Rng) -> Probe {
+  picked = rng.below(@cells.size)
+  corners = @cells[picked].corners()
+  local = random_local(edit rng, cell_list.shape_of(@cells[picked]))
+  needed = corners.filter(corner => {
+    plain_position(corners.map(other => vec3(F64(Int(other == corner)), 0.0, 0.0)), local).x > 1e-15
+  })
+
+  cell = @cells.find_where(other => needed.all(corner => other.corners().has(corner)))
+    else panic("the picked cell has them")
+  Probe { position: plain_position(@corner_points(picked), local), cell }
+}
+
+// Expects the weights, the local coordinates and the distance to describe the same point.
+fn Mesh.expect_consistent(self, location: Location, position: Point) {
+  corners = @corner_points(location.cell)
+  expect location.weights.size == corners.size
+  expect location.weights.all(weight => weight >= 0.0)
+  expect location.weights.sum().is_near(1.0, 1e-15)
+
+  var blended = Point.zero()
+  for corner, weight in location.weights { blended += corners[corner] * weight }
+  expect (blended - position).length() == location.distance
+  size = corners.sum(corner => corner.length())
+  expect (plain_position(corners, location.local) - blended).length() <= 1e-15 * size
+}
+
+fn Mesh.expect_found(self, probe: Probe) {
+  outcome = @locate(probe.position)
+  expect outcome is :inside(_)
+  if outcome is :inside(found) {
+    expect found.cell == probe.cell and found.distance <= @tolerance
+    @expect_consistent(found, probe.position)
+  }
+}
+
+test "a point of a trapezoid has the weights that were worked out by hand" {
+  points = [vec3(0.0, 0.0, 0.0), vec3(4.0, 0.0, 0.0), vec3(2.0, 2.0, 0.0), vec3(0.0, 2.0, 0.0)]
+  mesh = Mesh(points, [:quad([0, 1, 2, 3])])
+  expect mesh.locate(vec3(0.75, 1.0, 0.0)) == :inside(Location {
+    cell: 0,
+    local: vec3(0.25, 0.5, 0.0),
+    weights: [0.375, 0.125, 0.125, 0.375],
+    distance: 0.0,
+  })
+}
+
+test "a point on a shared face, edge or corner goes to the lowest-numbered cell" (seed: u32) {
+  var rng = random.new(seed)
+  mesh = mixed_mesh(edit rng, 0.15)
+  for _ in 0..30 { mesh.expect_found(mesh.random_probe(edit rng)) }
+}
+
+test "the default tolerance suits a tiny, a huge or a distant mesh" {
+  (scale, offset) = each((1e-40, 0.0), (1e-9, 0.0), (3e49, 0.0), (10.0, 5e6))
+  var rng = random.new(7)
+  unit = mixed_mesh(edit rng, 0.15)
+  mesh = Mesh(unit.points.map(point => point * scale + vec3(offset, -offset, 0.0)), unit.cells)
+  for _ in 0..300 { mesh.expect_found(mesh.random_probe(edit rng)) }
+}
+
+test "a cell accepts a point within the tolerance, and none beyond it" {
+  mesh = unit_cube(Options { tolerance: 0.125 })
+  expect mesh.locate(vec3(1.125, 0.5, 0.5)) is :inside(found) and found.local == vec3(1.0, 0.5, 0.5)
+  expect mesh.locate(vec3(1.126, 0.5, 0.5)) is :outside
+  expect mesh.locate(vec3(1.1, 1.1, 0.5)) is :outside
+}
+
+test "with too few iterations, a point of the mesh is unconverged and never outside" {
+  var rng = random.new(3), unconverged = 0
+  mesh = mixed_mesh(edit rng, 0.3, Options { max_iterations: each(1, 2) })
+  for _ in 0..300 {
+    outcome = mesh.locate(mesh.random_probe(edit rng).position)
+    expect outcome is not :outside
+    if outcome is :not_converged { unconverged += 1 }
+  }
+
+  expect unconverged > 100
+}
+
+test "with a tolerance finer than rounding, a point of the mesh is never outside" {
+  var rng = random.new(4)
+  mesh = mixed_mesh(edit rng, 0.15, Options { tolerance: 1e-30 })
+  for _ in 0..50 {
+    expect mesh.locate(mesh.random_probe(edit rng).position) is not :outside
+  }
+}
+
+test "a mesh that names a missing point is refused" {
+  point = each(-1, 8, Int.max_value())
+  expect Mesh(unit_cube().points, [
+    :quad([0, 1, 2, 3]),
+    :quad([0, 1, 2, point]),
+  ]) fails :no_such_point(1, _)
+}
+
+test "a coordinate that's out of range is refused, unless no cell uses it" {
+  value = each(F64.nan(), F64.infinity(), -1e51)
+  bad = each(vec3(value, 0.0, 0.0), vec3(0.0, value, 0.0), vec3(0.0, 0.0, value))
+  points = unit_cube().points + [bad]
+  expect Mesh(points, [:quad([0, 1, 2, 8])]) fails :bad_point(8)
+  expect Mesh(points, [:quad([0, 1, 2, 3])]).tolerance == 1e-12
+  expect unit_cube().locate(bad) fails BadPosition { .. }
+}
+
+test "options that are out of range are refused" {
+  tolerance = each(0.0, -1.0, F64.nan(), F64.infinity())
+  expect unit_cube(Options { tolerance }) fails :bad_tolerance
+  expect unit_cube(Options { max_iterations: 0 }) fails :bad_max_iterations
+}
