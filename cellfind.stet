@@ -107,12 +107,15 @@ pub fn Mesh.new(
   Mesh { points, cells, tolerance, max_iterations: options.max_iterations, tree }
 }
 
-// Finds the cell that holds `position`.
-pub fn Mesh.locate(self, position: Point) -> Outcome fails BadPosition {
+// Finds the cell that holds `position`. `hint` is a cell to try first, such as the last one found.
+// It never changes the answer, even if it isn't the number of any cell.
+pub fn Mesh.locate(self, position: Point, hint: Int? = none) -> Outcome fails BadPosition {
   if not is_in_range(position) { fail BadPosition { position } }
 
+  // If the hinted cell accepts the position, only lower-numbered cells could take it away.
+  hinted = @try_hint(hint, position)
   var undecided = List<Int>()
-  for cell in @tree.holding(position, @cells.size) {
+  for cell in @tree.holding(position, hinted?.cell else @cells.size) {
     match @verdict(cell, position) {
       :accepts(local) => return :inside(@location(cell, local, position))
       :not_converged => undecided.push(cell)
@@ -120,7 +123,29 @@ pub fn Mesh.locate(self, position: Point) -> Outcome fails BadPosition {
     }
   }
 
+  if hinted is some(found) { return :inside(found) }
   if undecided.is_empty() { :outside } else { :not_converged }
+}
+
+// Locates each position in turn, with the last cell found as the hint for the next.
+pub fn Mesh.locate_all(self, positions: [Point], hint: Int? = none) -> List<Outcome>
+    fails BadPosition {
+  var outcomes = List<Outcome>(), last_cell = hint
+  for position in positions {
+    outcome = @locate(position, last_cell)
+    if outcome is :inside(found) { last_cell = found.cell }
+    outcomes.push(outcome)
+  }
+
+  outcomes
+}
+
+fn Mesh.try_hint(self, hint: Int?, position: Point) -> Location? {
+  cell = try hint
+  if not 0 <= cell < @cells.size { return none }
+  if not @geometry(cell).bounds(@tolerance).has(position) { return none }
+  :accepts(local) = @verdict(cell, position) else return none
+  @location(cell, local, position)
 }
 
 fn Mesh.geometry(self, cell: Int) -> Geometry { Geometry.of(@cells[cell], @points) }

@@ -99,6 +99,22 @@ test "a point on a shared face, edge or corner goes to the lowest-numbered cell"
   for _ in 0..30 { mesh.expect_found(mesh.random_probe(edit rng)) }
 }
 
+test "no hint changes the answer, even where cells overlap" (seed: u32, is_tangled: Bool) {
+  var rng = random.new(seed)
+  mesh = mixed_mesh(edit rng, if is_tangled { 1.0 } else { 0.15 })
+  for position in [mesh.random_probe(edit rng).position, random_offset(edit rng, 3.0)] {
+    expected = mesh.locate(position)
+    for hint in -1..=mesh.cells.size { expect mesh.locate(position, hint) == expected }
+  }
+}
+
+test "a path of positions has the same answers as each alone" (seed: u32, hint: Int?) {
+  var rng = random.new(seed)
+  mesh = mixed_mesh(edit rng, 0.0)
+  path = List.filled_by(17, step => vec3(F64(step) / 4.0 - 0.5, 1.0, 1.5))
+  expect mesh.locate_all(path, hint) == path.map(position => mesh.locate(position))
+}
+
 test "the default tolerance suits a tiny, a huge or a distant mesh" {
   (scale, offset) = each((1e-40, 0.0), (1e-9, 0.0), (3e49, 0.0), (10.0, 5e6))
   var rng = random.new(7)
