@@ -79,10 +79,12 @@ pub data Location {
 pub type Outcome =
   // This is the lowest-numbered cell that accepts the position.
   | inside(Location)
-  // Every cell was shown not to hold the position.
-  | outside
-  // No cell accepted the position, but some couldn't rule it out, so it may be in the mesh.
-  | not_converged
+  // Every cell was shown not to hold the position. This is the nearest point of the mesh that was
+  // found, which is none only if the mesh has no cells.
+  | outside(Location?)
+  // No cell accepted the position, but some couldn't rule it out, so it may be in the mesh. This is
+  // the nearest point that was found in those cells.
+  | not_converged(Location)
 
 pub type Mesh {
   pub readonly points: List<Point>,
@@ -124,7 +126,12 @@ pub fn Mesh.locate(self, position: Point, hint: Int? = none) -> Outcome fails Ba
   }
 
   if hinted is some(found) { return :inside(found) }
-  if undecided.is_empty() { :outside } else { :not_converged }
+  candidates = undecided.map(cell => @nearest_in(cell, position, F64.infinity()))
+  if candidates.min_by(candidate => candidate.distance) is some(best) {
+    return :not_converged(best)
+  }
+
+  :outside(@nearest(position))
 }
 
 // Locates each position in turn, with the last cell found as the hint for the next.
@@ -146,6 +153,27 @@ fn Mesh.try_hint(self, hint: Int?, position: Point) -> Location? {
   if not @geometry(cell).bounds(@tolerance).has(position) { return none }
   :accepts(local) = @verdict(cell, position) else return none
   @location(cell, local, position)
+}
+
+// Of cells that are equally near, this picks the lowest-numbered.
+fn Mesh.nearest(self, position: Point) -> Location? {
+  var best: Location? = none, reach = F64.infinity()
+  @tree.visit_nearest(position, cell => {
+    candidate = @nearest_in(cell, position, reach)
+    wins_tie = candidate.distance == reach and best is some(earlier) and cell < earlier.cell
+    if candidate.distance < reach or wins_tie {
+      reach = candidate.distance
+      best = candidate
+    }
+
+    reach
+  })
+
+  best
+}
+
+fn Mesh.nearest_in(self, cell: Int, position: Point, reach: F64) -> Location {
+  @location(cell, @geometry(cell).nearest_local(position, reach, @max_iterations), position)
 }
 
 fn Mesh.geometry(self, cell: Int) -> Geometry { Geometry.of(@cells[cell], @points) }

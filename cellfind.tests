@@ -126,17 +126,60 @@ test "the default tolerance suits a tiny, a huge or a distant mesh" {
 test "a cell accepts a point within the tolerance, and none beyond it" {
   mesh = unit_cube(Options { tolerance: 0.125 })
   expect mesh.locate(vec3(1.125, 0.5, 0.5)) is :inside(found) and found.local == vec3(1.0, 0.5, 0.5)
-  expect mesh.locate(vec3(1.126, 0.5, 0.5)) is :outside
-  expect mesh.locate(vec3(1.1, 1.1, 0.5)) is :outside
+  expect mesh.locate(vec3(1.126, 0.5, 0.5)) is :outside(_)
+  expect mesh.locate(vec3(1.1, 1.1, 0.5)) is :outside(_)
+}
+
+test "outside a square block, the candidate is the block's nearest point" (seed: u32) {
+  var rng = random.new(seed)
+  mesh = mixed_mesh(edit rng, 0.0)
+  for _ in 0..10 {
+    position = random_offset(edit rng, 5.0)
+    distance = (position - position.map(x => x.clamp(0.0, F64(side)))).length()
+    if distance == 0.0 {
+      expect mesh.locate(position) is :inside(_)
+    } else {
+      expect mesh.locate(position) is :outside(some(near))
+        and near.distance.is_near(distance, 1e-14)
+    }
+  }
+}
+
+test "outside a warped block, no sampled point is nearer than the candidate" (seed: u32) {
+  var rng = random.new(seed)
+  mesh = mixed_mesh(edit rng, 0.15)
+  position = vec3(1.5, 1.5, 5.2) + random_offset(edit rng, 2.0)
+  :outside(some(near)) = mesh.locate(position) else panic("the position is above the block")
+
+  mesh.expect_consistent(near, position)
+  for point in mesh.points + List.filled_by(100, _ => mesh.random_probe(edit rng).position) {
+    expect near.distance <= (point - position).length() + 1e-14
+  }
+}
+
+test "of equally near cells, the candidate is the lowest-numbered" {
+  cells: List<Cell> = [:quad([0, 1, 2, 3]), :quad([4, 5, 6, 7])]
+  mesh = Mesh(unit_cube().points, each(cells, cells.reversed()))
+  expect mesh.locate(vec3(0.5, 0.5, 0.5), 1) is :outside(some(near)) and near.cell == 0
+}
+
+test "the farthest position has a candidate, unless the mesh has no cells" {
+  position = vec3(max_coordinate, -max_coordinate, max_coordinate)
+  expect unit_cube().locate(position) is :outside(some(near)) and near.distance.is_finite()
+  expect Mesh([], []).locate(position, 0) == :outside(none)
 }
 
 test "with too few iterations, a point of the mesh is unconverged and never outside" {
   var rng = random.new(3), unconverged = 0
   mesh = mixed_mesh(edit rng, 0.3, Options { max_iterations: each(1, 2) })
   for _ in 0..300 {
-    outcome = mesh.locate(mesh.random_probe(edit rng).position)
-    expect outcome is not :outside
-    if outcome is :not_converged { unconverged += 1 }
+    position = mesh.random_probe(edit rng).position
+    outcome = mesh.locate(position)
+    expect outcome is not :outside(_)
+    if outcome is :not_converged(best) {
+      mesh.expect_consistent(best, position)
+      unconverged += 1
+    }
   }
 
   expect unconverged > 100
@@ -146,7 +189,7 @@ test "with a tolerance finer than rounding, a point of the mesh is never outside
   var rng = random.new(4)
   mesh = mixed_mesh(edit rng, 0.15, Options { tolerance: 1e-30 })
   for _ in 0..50 {
-    expect mesh.locate(mesh.random_probe(edit rng).position) is not :outside
+    expect mesh.locate(mesh.random_probe(edit rng).position) is not :outside(_)
   }
 }
 

@@ -27,4 +27,8 @@ pub fn Bounds.padded(self, margin: F64) -> Bounds {
   Bounds { low: @low - padding, high: @high + padding }
 }
 
+pub fn Bounds.distance_to(self, point: Point) -> F64 {
+  (@low - point).max(point - @high).max(Point.zero()).length()
+}
+
 pub fn Bounds.center(self) -> Point { (@low + @high) * 0.5 }

@@ -24,6 +24,9 @@ const rounding_share = 32.0 * F64.epsilon()
 // Newton's method seldom needs half as many, so after these it's quicker to halve the piece.
 const iterations_per_piece = 16
 
+// Toward a point that's off a curved face, each iteration removes only a share of the error.
+const iterations_for_nearest = 64
+
 pub fn Geometry.of(cell: Cell, points: [Point]) -> Geometry {
   var corners = [Point.zero(); max_corners]
   for corner, point in cell.corners() { corners[corner] = points[point] }
@@ -78,6 +81,25 @@ pub fn Geometry.verdict(self, position: Point, tolerance: F64, max_iterations: I
   }
 
   :not_converged
+}
+
+// Returns the local coordinates of the nearest point to `position` that Newton's method finds. It
+// gives up early, with a poorer point, once the whole cell is known to be beyond `reach`.
+pub fn Geometry.nearest_local(self, position: Point, reach: F64, max_iterations: Int) -> Point {
+  require max_iterations >= 1
+
+  claim @shape.contains(result)
+
+  patch = @seen_from(position)
+  limit = min(max_iterations, iterations_for_nearest)
+  descent = patch.descend(@shape.center(), reach, limit)
+  if descent.clearance > reach { return descent.local }
+
+  // A twisted face rises toward two corners, and the descent may have set off for the farther one.
+  corner = patch.corners[..@shape.corner_count].find_min_by(offset => offset.length_squared())
+    else panic("every shape has corners")
+  if descent.distance <= patch.corners[corner].length() { return descent.local }
+  patch.descend(@shape.corners()[corner], reach, limit).local
 }
 
 fn Geometry.seen_from(self, position: Point) -> Patch {
