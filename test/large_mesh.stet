@@ -1,0 +1,108 @@
+// Probes two meshes of a million cells, checks every answer, and prints how long each kind of query
+// takes. One is a twisted block, and the other a curved boundary layer of very thin cells.
+
+import cellfind { Cell, Mesh, Outcome, Point }
+import random { Rng }
+import vectors { vec3 }
+
+// A quarter of the columns are pairs of wedges, so this makes just over a million cells.
+const side = 93
+
+// A position, and the cell that holds it, if any does.
+data Probe { position: Point, cell: Int? }
+
+fn main() {
+  probe_mesh("twisted block", twisted, 200_000)
+  probe_mesh("boundary layer", layered, 1_000)
+}
+
+// These two map the unit cube to a mesh's shape.
+fn twisted(p: Point) -> Point {
+  (sin, cos) = ((2.0 * p.z).sin(), (2.0 * p.z).cos())
+  vec3(p.x * cos - p.y * sin, p.x * sin + p.y * cos, p.z + 0.3 * p.x * p.y)
+}
+
+fn layered(p: Point) -> Point { vec3(p.x, p.y, 0.5 * p.x * p.y + 1e-5 * p.z) }
+
+fn probe_mesh(name: Str, warp: fn(Point) -> Point, count: Size) {
+  row = side + 1
+  points = List.filled_by(row * row * row, i => {
+    warp(vec3(F64(i % row), F64(i / row % row), F64(i / row / row)) / F64(side))
+  })
+
+  cells = grid_cells()
+  start = Clock.monotonic()
+  mesh = Mesh(points, cells)
+  Console.print("{name}: {mesh.cells.size} cells, indexed in {Clock.monotonic() - start}")
+
+  var rng = random.new(1)
+  scattered = List.filled_by(count, _ => probe_in(mesh, rng.below(mesh.cells.size), edit rng))
+  time("scattered", mesh, scattered)
+  time(
+    "ten to a cell",
+    mesh,
+    List.filled_by(count, i => probe_in(mesh, 500_000 + i / 10, edit rng)),
+  )
+  time("outside", mesh, List.filled_by(count / 10, _ => {
+    Probe { position: warp(vec3(rng.float(), rng.float(), 3.0)), cell: none }
+  }))
+}
+
+// Picks a point of the cell that's clear of its faces.
+fn probe_in(mesh: Mesh, cell: Int, edit rng: Rng) -> Probe {
+  local = vec3(rng.float(), rng.float(), rng.float()).map(x => 0.01 + 0.98 * x)
+  corners = mesh.cells[cell].corners().map(point => mesh.points[point])
+  half = corners.size / 2
+  ring = List.filled_by(half, i => corners[i].mix(corners[half + i], local.z))
+  position = ring[0].mix(ring[1], local.x).mix(ring[half - 1].mix(ring[2], local.x), local.y)
+  Probe { position, cell }
+}
+
+fn time(name: Str, mesh: Mesh, probes: [Probe]) {
+  positions = probes.map(probe => probe.position)
+  start = Clock.monotonic()
+  unhinted = positions.map(position => mesh.locate(position))
+  middle = Clock.monotonic()
+  hinted = mesh.locate_all(positions)
+  end = Clock.monotonic()
+
+  if hinted != unhinted { panic("a hint changed an answer") }
+  for at, probe in probes {
+    if not is_expected(hinted[at], probe) { panic("a position had the wrong outcome") }
+  }
+
+  plain_time = micros_each(middle - start, probes.size)
+  hinted_time = micros_each(end - middle, probes.size)
+  Console.print("  {name}: {plain_time} us each, or {hinted_time} with hints")
+}
+
+fn is_expected(outcome: Outcome, probe: Probe) -> Bool {
+  match outcome {
+    :inside(found) => probe.cell == found.cell
+    :outside(nearest) => probe.cell is none and nearest is not none
+    :not_converged(_) => false
+  }
+}
+
+fn micros_each(total: Duration, count: Int) -> Text {
+  (total.float_seconds() * 1e6 / F64(count)).to_fixed(2)
+}
+
+fn grid_cells() -> List<Cell> {
+  (row, layer) = (side + 1, (side + 1) * (side + 1))
+  var cells = List<Cell>()
+  for level in 0..side {
+    for column in 0..side * side {
+      a = column % side + column / side * row + level * layer
+      (b, c, d) = (a + 1, a + row + 1, a + row)
+      if column % 4 == 0 {
+        cells.push(:wedge([a, b, c, a + layer, b + layer, c + layer]))
+        cells.push(:wedge([a, c, d, a + layer, c + layer, d + layer]))
+      } else {
+        cells.push(:brick([a, b, c, d, a + layer, b + layer, c + layer, d + layer]))
+      }
+    }
+  }
+
+  cells
+}
