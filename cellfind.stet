@@ -155,7 +155,7 @@ fn Mesh.try_hint(self, hint: Int?, position: Point) -> Location? {
   @location(cell, local, position)
 }
 
-// Of cells that are equally near, this picks the lowest-numbered.
+// Of equally near candidates, this picks the lowest-numbered.
 fn Mesh.nearest(self, position: Point) -> Location? {
   var best: Location? = none, reach = F64.infinity()
   @tree.visit_nearest(position, cell => {

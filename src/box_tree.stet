@@ -39,11 +39,11 @@ pub fn BoxTree.holding(self, point: Point, limit: Int) -> List<Int> {
 data Waiting { distance: F64, level: Int, at: Int }
 
 // Passes `visit` the boxes' numbers, starting with the nearest to `point`. `visit` returns the
-// distance beyond which it wants no more.
+// distance that a box has to be under to be of any more use.
 pub fn BoxTree.visit_nearest(self, point: Point, visit: fn(Int) -> F64) {
   var queue = Heap<Waiting>(), reach = F64.infinity()
   queue.push(Waiting { distance: 0.0, level: @levels.size, at: 0 }, is_nearer)
-  while queue.pop(is_nearer) is some(node) and node.distance <= reach {
+  while queue.pop(is_nearer) is some(node) and node.distance < reach {
     if node.level == 0 {
       reach = visit(@levels[0][node.at].lowest)
       continue
@@ -52,12 +52,13 @@ pub fn BoxTree.visit_nearest(self, point: Point, visit: fn(Int) -> F64) {
     level = node.level - 1
     for at in node.at * fanout..min((node.at + 1) * fanout, @levels[level].size) {
       distance = @levels[level][at].bounds.distance_to(point)
-      if distance <= reach { queue.push(Waiting { distance, level, at }, is_nearer) }
+      if distance < reach { queue.push(Waiting { distance, level, at }, is_nearer) }
     }
   }
 }
 
-fn is_nearer(a: Waiting, b: Waiting) -> Bool { a.distance < b.distance }
+// A tie goes to the node that's nearer to the leaves, so that the search soon has a reach.
+fn is_nearer(a: Waiting, b: Waiting) -> Bool { (a.distance, a.level) < (b.distance, b.level) }
 
 fn Node.may_hold(self, point: Point, limit: Int) -> Bool { (@lowest < limit) & @bounds.has(point) }
 

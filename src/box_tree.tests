@@ -33,3 +33,15 @@ test "a node's children are neighbors, whatever order the boxes came in" {
   rng.shuffle(edit boxes)
   for node in BoxTree(boxes).levels[1] { expect node.bounds.high.y - node.bounds.low.y == 3.0 }
 }
+
+test "a point so far off that all distances round alike doesn't visit every box" {
+  var rng = random.new(1), visits = 0
+  boxes = random_boxes(edit rng, 100)
+  point = vec3(1e30, 1e30, 1e30)
+  BoxTree(boxes).visit_nearest(point, number => {
+    visits += 1
+    boxes[number].distance_to(point)
+  })
+
+  expect visits == 1
+}
