@@ -19,7 +19,20 @@ pub fn Bounds.has(self, point: Point) -> Bool { is_below(@low, point) & is_below
 fn is_below(a: Point, b: Point) -> Bool { (a.x <= b.x) & (a.y <= b.y) & (a.z <= b.z) }
 
 pub fn Bounds.union(self, other: Bounds) -> Bounds {
-  Bounds { low: @low.min(other.low), high: @high.max(other.high) }
+  claim every point: Point {
+    if @has(point) or other.has(point) { result.has(point) }
+  }
+
+  Bounds { low: lesser(@low, other.low), high: greater(@high, other.high) }
+}
+
+// Unlike Vec3's `min` and `max`, these two never let one box's NaN hide the other box.
+fn lesser(a: Point, b: Point) -> Point {
+  vec3(a.x.min_ignoring_nan(b.x), a.y.min_ignoring_nan(b.y), a.z.min_ignoring_nan(b.z))
+}
+
+fn greater(a: Point, b: Point) -> Point {
+  vec3(a.x.max_ignoring_nan(b.x), a.y.max_ignoring_nan(b.y), a.z.max_ignoring_nan(b.z))
 }
 
 pub fn Bounds.padded(self, margin: F64) -> Bounds {

@@ -13,21 +13,54 @@ data Node { bounds: Bounds, lowest: Int }
 // The first level has a node for each box. In each later one, node i encloses the `fanout` nodes
 // that start at `i * fanout` in the level before.
 pub type BoxTree { levels: List<List<Node>> }
+  claim @levels.size >= 1 and @levels[@levels.size - 1].size <= fanout
+  claim every i in 1..@levels.size { encloses(@levels[i], @levels[i - 1]) }
+
+// Says whether the box with this number has the point.
+pub spec fn BoxTree.has(self, number: Int, point: Point) -> Bool {
+  any leaf in @levels[0] { leaf.lowest == number and leaf.bounds.has(point) }
+}
 
 // A box's number is its position in `boxes`.
 pub fn BoxTree.new(boxes: [Bounds]) -> BoxTree {
+  claim every number: Int {
+    every point: Point {
+      result.has(number, point) == (0 <= number < boxes.size and boxes[number].has(point))
+    }
+  }
+
   var levels: List<List<Node>> = [leaves_for(boxes)]
-  while levels[levels.size - 1].size > fanout { levels.push(parents_of(levels[levels.size - 1])) }
+  spec leaves = levels[0]
+  while levels[levels.size - 1].size > fanout {
+    invariant levels.size >= 1 and identical(levels[0], leaves)
+    invariant every i in 1..levels.size { encloses(levels[i], levels[i - 1]) }
+    decreases levels[levels.size - 1].size
+
+    levels.push(parents_of(levels[levels.size - 1]))
+  }
+
   BoxTree { levels }
 }
 
 // Returns the numbers under `limit` of the boxes that have the point, in rising order.
 pub fn BoxTree.holding(self, point: Point, limit: Int) -> List<Int> {
+  claim result.is_sorted()
+  claim every number in result { number < limit and @has(number, point) }
+  claim every number: Int {
+    if number < limit and @has(number, point) { result.has(number) }
+  }
+
   // The last level's nodes are the children of a node 0 that isn't stored.
   var found: List<Int> = [0], parents = List<Int>()
-  for level in reverse @levels {
+  for depth in reverse 0..@levels.size {
+    invariant if depth == @levels.size {
+      found == [0]
+    } else {
+      are_matches(found, @levels[depth], point, limit)
+    }
+
     swap(edit found, edit parents)
-    find_children(level, parents, point, limit, edit found)
+    find_children(@levels[depth], parents, point, limit, edit found)
   }
 
   var numbers = found.map(leaf => @levels[0][leaf].lowest)
@@ -62,8 +95,33 @@ fn is_nearer(a: Waiting, b: Waiting) -> Bool { (a.distance, a.level) < (b.distan
 
 fn Node.may_hold(self, point: Point, limit: Int) -> Bool { (@lowest < limit) & @bounds.has(point) }
 
+// `found` has the positions of just those nodes that may hold the point.
+spec fn are_matches(found: [Int], level: [Node], point: Point, limit: Int) -> Bool {
+  (every at in found { 0 <= at < level.size and level[at].may_hold(point, limit) })
+    and every at, node in level {
+      if node.may_hold(point, limit) { found.has(at) }
+    }
+}
+
+// A search for anything that a child may hold gets past its parent.
+spec fn encloses(parents: [Node], children: [Node]) -> Bool {
+  children.size <= parents.size * fanout
+    and every at, child in children { parents[at / fanout].covers(child) }
+}
+
+spec fn Node.covers(self, child: Node) -> Bool {
+  @lowest <= child.lowest and every point: Point {
+    if child.bounds.has(point) { @bounds.has(point) }
+  }
+}
+
 // Replaces `found` with those children of `parents` that may hold the point.
 fn find_children(level: [Node], parents: [Int], point: Point, limit: Int, edit found: List<Int>) {
+  claim every at in found { 0 <= at < level.size and level[at].may_hold(point, limit) }
+  claim every at, node in level {
+    if parents.has(at / fanout) and node.may_hold(point, limit) { found.has(at) }
+  }
+
   found.clear()
   for parent in parents {
     for child in parent * fanout..min((parent + 1) * fanout, level.size) {
@@ -73,9 +131,13 @@ fn find_children(level: [Node], parents: [Int], point: Point, limit: Int, edit f
 }
 
 fn parents_of(level: [Node]) -> List<Node> {
+  claim encloses(result, level) and result.size == level.size.ceil_div(fanout)
+
   empty = Node { bounds: Bounds.empty(), lowest: Int.max_value() }
   var parents = List.filled(level.size.ceil_div(fanout), empty)
   for at, child in level {
+    invariant every done in 0..at { parents[done / fanout].covers(level[done]) }
+
     edit parent = parents[at / fanout]
     parent.bounds = parent.bounds.union(child.bounds)
     parent.lowest = min(parent.lowest, child.lowest)
@@ -87,6 +149,14 @@ fn parents_of(level: [Node]) -> List<Node> {
 data Entry { center: Point, number: Int }
 
 fn leaves_for(boxes: [Bounds]) -> List<Node> {
+  claim every leaf in result {
+    0 <= leaf.lowest < boxes.size and identical(leaf.bounds, boxes[leaf.lowest])
+  }
+
+  claim every number in 0..boxes.size {
+    any leaf in result { leaf.lowest == number }
+  }
+
   var entries =
     List.filled_by(boxes.size, number => Entry { center: boxes[number].center(), number })
   arrange(edit entries)
@@ -96,6 +166,9 @@ fn leaves_for(boxes: [Bounds]) -> List<Node> {
 // Puts boxes that are near each other side by side, by splitting them along their widest axis.
 // The order affects only how fast a search is.
 fn arrange(edit entries: [Entry]) {
+  claim terminates
+  claim is_permutation(entries, old entries)
+
   if entries.size <= fanout { return }
 
   var spread = Bounds.empty()
@@ -109,6 +182,8 @@ fn arrange(edit entries: [Entry]) {
     middle,
     (a, b) => a.center.component(axis) < b.center.component(axis),
   )
+
+  // allow(deep-input): each level halves `middle` at least, so there are under 64.
   arrange(edit entries[..middle])
   arrange(edit entries[middle..])
 }
