@@ -3,8 +3,10 @@
 
 pub module
 
+part search
+
 import ./src/box_tree { BoxTree }
-import ./src/cell as cell_list
+import ./src/cell as cell_list { shape_of }
 import ./src/geometry { Geometry, Verdict }
 import ./src/shape
 
@@ -93,6 +95,19 @@ pub type Mesh {
   max_iterations: Int,
   tree: BoxTree,
 }
+  claim @max_iterations >= 1
+  claim every cell in @cells { has_corners(@points, cell) }
+  claim every cell: Int {
+    every position: Point {
+      @tree.has(cell, position)
+        == (0 <= cell < @cells.size
+          and Geometry.of(@cells[cell], @points).bounds(@tolerance).has(position))
+    }
+  }
+
+spec fn has_corners(points: [Point], cell: Cell) -> Bool {
+  every point in cell.corners() { 0 <= point < points.size }
+}
 
 // Checks a mesh and indexes its cells, which are numbered from 0 in the order given.
 pub fn Mesh.new(
@@ -112,31 +127,28 @@ pub fn Mesh.new(
 // Finds the cell that holds `position`. `hint` is a cell to try first, such as the last one found.
 // It never changes the answer, even if it isn't the number of any cell.
 pub fn Mesh.locate(self, position: Point, hint: Int? = none) -> Outcome fails BadPosition {
+  claim fails == not is_in_range(position)
+  claim if succeeds { @is_right(result, position) }
+
   if not is_in_range(position) { fail BadPosition { position } }
+  @outcome(@scan_from(hint, position), position)
+}
 
-  // If the hinted cell accepts the position, only lower-numbered cells could take it away.
-  hinted = @try_hint(hint, position)
-  var undecided = List<Int>()
-  for cell in @tree.holding(position, hinted?.cell else @cells.size) {
-    match @verdict(cell, position) {
-      :accepts(local) => return :inside(@location(cell, local, position))
-      :not_converged => undecided.push(cell)
-      :outside => {}
-    }
+pub proof fn hint_changes_nothing(mesh: Mesh, position: Point, hint: Int?) {
+  claim if mesh.locate(position, hint) returns hinted {
+    if mesh.locate(position) returns unhinted { identical(hinted, unhinted) }
   }
-
-  if hinted is some(found) { return :inside(found) }
-  candidates = undecided.map(cell => @nearest_in(cell, position, F64.infinity()))
-  if candidates.min_by(candidate => candidate.distance) is some(best) {
-    return :not_converged(best)
-  }
-
-  :outside(@nearest(position))
 }
 
 // Locates each position in turn, with the last cell found as the hint for the next.
 pub fn Mesh.locate_all(self, positions: [Point], hint: Int? = none) -> List<Outcome>
     fails BadPosition {
+  claim fails == positions.any(position => not is_in_range(position))
+  claim if succeeds {
+    result.size == positions.size
+      and every at, position in positions { @is_right(result[at], position) }
+  }
+
   var outcomes = List<Outcome>(), last_cell = hint
   for position in positions {
     outcome = @locate(position, last_cell)
@@ -147,50 +159,12 @@ pub fn Mesh.locate_all(self, positions: [Point], hint: Int? = none) -> List<Outc
   outcomes
 }
 
-fn Mesh.try_hint(self, hint: Int?, position: Point) -> Location? {
-  cell = try hint
-  if not 0 <= cell < @cells.size { return none }
-  if not @geometry(cell).bounds(@tolerance).has(position) { return none }
-  :accepts(local) = @verdict(cell, position) else return none
-  @location(cell, local, position)
-}
-
-// Of equally near candidates, this picks the lowest-numbered.
-fn Mesh.nearest(self, position: Point) -> Location? {
-  var best: Location? = none, reach = F64.infinity()
-  @tree.visit_nearest(position, cell => {
-    candidate = @nearest_in(cell, position, reach)
-    wins_tie = candidate.distance == reach and best is some(earlier) and cell < earlier.cell
-    if candidate.distance < reach or wins_tie {
-      reach = candidate.distance
-      best = candidate
-    }
-
-    reach
-  })
-
-  best
-}
-
-fn Mesh.nearest_in(self, cell: Int, position: Point, reach: F64) -> Location {
-  @location(cell, @geometry(cell).nearest_local(position, reach, @max_iterations), position)
-}
-
-fn Mesh.geometry(self, cell: Int) -> Geometry { Geometry.of(@cells[cell], @points) }
-
-fn Mesh.verdict(self, cell: Int, position: Point) -> Verdict {
-  @geometry(cell).verdict(position, @tolerance, @max_iterations)
-}
-
-fn Mesh.location(self, cell: Int, local: Point, position: Point) -> Location {
-  geometry = @geometry(cell)
-  weights = geometry.shape.weights(local)
-  distance = geometry.distance_at(local, position)
-  Location { cell, local, weights: weights[..geometry.shape.corner_count], distance }
-}
-
 // Checks every corner of every cell on the way. A point that no cell uses is never looked at.
 fn largest_coordinate(points: [Point], cells: [Cell]) -> F64 fails MeshError {
+  claim if succeeds {
+    every cell in cells { has_corners(points, cell) }
+  }
+
   var largest = 0.0
   for number, cell in cells {
     for point in cell.corners() {

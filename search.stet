@@ -1,0 +1,163 @@
+// How a mesh chooses among its cells, and the terms that the claims about that choice use.
+
+part of cellfind
+
+// Either a cell accepted the position, or these are the cells that failed to converge.
+type Scan = accepted(cell: Int, local: Point) | undecided(List<Int>)
+
+// Tries the candidates numbered under `limit` in rising order, until one accepts the position.
+fn Mesh.scan(self, position: Point, limit: Int) -> Scan {
+  claim @is_right_scan(result, position, limit)
+
+  var undecided = List<Int>()
+  candidates = @tree.holding(position, limit)
+  for at, cell in candidates {
+    invariant every earlier in candidates[..at] {
+      @verdict(earlier, position) is :outside or undecided.has(earlier)
+    }
+
+    invariant every earlier in undecided { @fails_to_converge(earlier, position) }
+
+    match @verdict(cell, position) {
+      :accepts(local) => return :accepted(cell, local)
+      :not_converged => undecided.push(cell)
+      :outside => {}
+    }
+  }
+
+  :undecided(undecided)
+}
+
+// If the hinted cell accepts the position, only a lower-numbered cell could take it away, so the
+// scan can skip every part of the tree that has none.
+fn Mesh.scan_from(self, hint: Int?, position: Point) -> Scan {
+  claim @is_right_scan(result, position, @cells.size)
+  claim if @scan(position, @cells.size) returns unhinted { identical(result, unhinted) }
+
+  if hint is some(cell)
+      and @box_has(cell, position)
+      and @verdict(cell, position) is :accepts(local) {
+    lower = @scan(position, cell)
+    return if lower is :accepted(_, _) { lower } else { :accepted(cell, local) }
+  }
+
+  @scan(position, @cells.size)
+}
+
+fn Mesh.box_has(self, cell: Int, position: Point) -> Bool {
+  claim result == @tree.has(cell, position)
+
+  0 <= cell < @cells.size and @geometry(cell).bounds(@tolerance).has(position)
+}
+
+fn Mesh.outcome(self, scan: Scan, position: Point) -> Outcome {
+  claim if @is_right_scan(scan, position, @cells.size) { @is_right(result, position) }
+
+  match scan {
+    :accepted(cell, local) => :inside(@location(cell, local, position))
+    :undecided(cells) => {
+      candidates = cells.map(cell => @nearest_in(cell, position, F64.infinity()))
+      best =
+        candidates.min_by(candidate => candidate.distance) else return :outside(@nearest(position))
+      :not_converged(best)
+    }
+  }
+}
+
+// Of equally near candidates, this picks the lowest-numbered.
+fn Mesh.nearest(self, position: Point) -> Location? {
+  claim if result is some(nearest) { @describes(nearest, position) }
+
+  var best: Location? = none, reach = F64.infinity()
+  @tree.visit_nearest(position, cell => {
+    invariant if best is some(nearest) { @describes(nearest, position) }
+
+    candidate = @nearest_in(cell, position, reach)
+    wins_tie = candidate.distance == reach and best is some(earlier) and cell < earlier.cell
+    if candidate.distance < reach or wins_tie {
+      reach = candidate.distance
+      best = candidate
+    }
+
+    reach
+  })
+
+  best
+}
+
+fn Mesh.nearest_in(self, cell: Int, position: Point, reach: F64) -> Location {
+  @location(cell, @geometry(cell).nearest_local(position, reach, @max_iterations), position)
+}
+
+fn Mesh.geometry(self, cell: Int) -> Geometry { Geometry.of(@cells[cell], @points) }
+
+fn Mesh.verdict(self, cell: Int, position: Point) -> Verdict {
+  @geometry(cell).verdict(position, @tolerance, @max_iterations)
+}
+
+fn Mesh.location(self, cell: Int, local: Point, position: Point) -> Location {
+  claim result.cell == cell and identical(result.local, local)
+  claim if shape_of(@cells[cell]).contains(local) { @describes(result, position) }
+
+  geometry = @geometry(cell)
+  weights = geometry.shape.weights(local)
+  distance = geometry.distance_at(local, position)
+  Location { cell, local, weights: weights[..geometry.shape.corner_count], distance }
+}
+
+// What `locate` promises of each outcome.
+spec fn Mesh.is_right(self, outcome: Outcome, position: Point) -> Bool {
+  match outcome {
+    :inside(found) => @describes(found, position)
+      and found.distance <= @tolerance
+      and @is_first_to_accept(found.cell, found.local, position)
+    :outside(nearest) => @all_rule_out(position, @cells.size, except: [])
+      and if nearest is some(candidate) { @describes(candidate, position) }
+    :not_converged(candidate) => @none_accepts(position, @cells.size)
+      and @fails_to_converge(candidate.cell, position)
+      and @describes(candidate, position)
+  }
+}
+
+spec fn Mesh.is_right_scan(self, scan: Scan, position: Point, limit: Int) -> Bool {
+  match scan {
+    :accepted(cell, local) => @is_first_to_accept(cell, local, position)
+      and @geometry(cell).shape.contains(local)
+      and @geometry(cell).distance_at(local, position) <= @tolerance
+    :undecided(cells) => @all_rule_out(position, limit, except: cells)
+      and every cell in cells { @fails_to_converge(cell, position) }
+  }
+}
+
+spec fn Mesh.is_first_to_accept(self, cell: Int, local: Point, position: Point) -> Bool {
+  @tree.has(cell, position)
+    and identical(@verdict(cell, position), :accepts(local))
+    and @none_accepts(position, cell)
+}
+
+spec fn Mesh.none_accepts(self, position: Point, limit: Int) -> Bool {
+  every cell in 0..limit {
+    if @tree.has(cell, position) { @verdict(cell, position) is not :accepts(_) }
+  }
+}
+
+spec fn Mesh.all_rule_out(self, position: Point, limit: Int, except: [Int]) -> Bool {
+  every cell in 0..limit {
+    if @tree.has(cell, position) { @verdict(cell, position) is :outside or except.has(cell) }
+  }
+}
+
+spec fn Mesh.fails_to_converge(self, cell: Int, position: Point) -> Bool {
+  @tree.has(cell, position) and @verdict(cell, position) is :not_converged
+}
+
+// The weights and the distance are the right ones for the location's cell and local coordinates.
+spec fn Mesh.describes(self, location: Location, position: Point) -> Bool {
+  if not 0 <= location.cell < @cells.size { return false }
+  geometry = @geometry(location.cell)
+  weights = geometry.shape.weights(location.local)
+  geometry.shape.contains(location.local)
+    and shape.are_sound_weights(weights)
+    and identical(location.weights, weights[..geometry.shape.corner_count])
+    and identical(location.distance, geometry.distance_at(location.local, position))
+}
