@@ -159,6 +159,20 @@ pub fn Mesh.locate_all(self, positions: [Point], hint: Int? = none) -> List<Outc
   outcomes
 }
 
+// Blends a field by the weights of a location in this mesh. `values` has one for each point.
+pub fn Mesh.blend(self, location: Location, values: [F64]) -> F64 {
+  require values.size == @points.size
+  require 0 <= location.cell < @cells.size
+  require location.weights.size == @cells[location.cell].corners().size
+
+  var total = 0.0
+  for corner, point in @cells[location.cell].corners() {
+    total += location.weights[corner] * values[point]
+  }
+
+  total
+}
+
 // Checks every corner of every cell on the way. A point that no cell uses is never looked at.
 fn largest_coordinate(points: [Point], cells: [Cell]) -> F64 fails MeshError {
   claim if succeeds {

@@ -115,6 +115,16 @@ test "a path of positions has the same answers as each alone" (seed: u32, hint: 
   expect mesh.locate_all(path, hint) == path.map(position => mesh.locate(position))
 }
 
+test "blending reproduces a linear field, however warped the cells" (seed: u32) {
+  var rng = random.new(seed)
+  mesh = mixed_mesh(edit rng, 0.5)
+  slope = vec3(2.0, -3.0, 0.5)
+  values = mesh.points.map(point => 7.0 + slope.dot(point))
+  position = mesh.random_probe(edit rng).position
+  expect mesh.locate(position) is :inside(found)
+    and mesh.blend(found, values).is_near(7.0 + slope.dot(position), 4.0 * mesh.tolerance)
+}
+
 test "the default tolerance suits a tiny, a huge or a distant mesh" {
   (scale, offset) = each((1e-40, 0.0), (1e-9, 0.0), (3e49, 0.0), (10.0, 5e6))
   var rng = random.new(7)
