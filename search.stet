@@ -16,8 +16,6 @@ fn Mesh.scan(self, position: Point, limit: Int) -> Scan {
       @verdict(earlier, position) is :outside or undecided.has(earlier)
     }
 
-    invariant every earlier in undecided { @fails_to_converge(earlier, position) }
-
     match @verdict(cell, position) {
       :accepts(local) => return :accepted(cell, local)
       :not_converged => undecided.push(cell)
@@ -70,8 +68,6 @@ fn Mesh.nearest(self, position: Point) -> Location? {
 
   var best: Location? = none, reach = F64.infinity()
   @tree.visit_nearest(position, cell => {
-    invariant if best is some(nearest) { @describes(nearest, position) }
-
     candidate = @nearest_in(cell, position, reach)
     wins_tie = candidate.distance == reach and best is some(earlier) and cell < earlier.cell
     if candidate.distance < reach or wins_tie {

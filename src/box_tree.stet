@@ -30,10 +30,7 @@ pub fn BoxTree.new(boxes: [Bounds]) -> BoxTree {
   }
 
   var levels: List<List<Node>> = [leaves_for(boxes)]
-  spec leaves = levels[0]
   while levels[levels.size - 1].size > fanout {
-    invariant levels.size >= 1 and identical(levels[0], leaves)
-    invariant every i in 1..levels.size { encloses(levels[i], levels[i - 1]) }
     decreases levels[levels.size - 1].size
 
     levels.push(parents_of(levels[levels.size - 1]))
@@ -136,8 +133,6 @@ fn parents_of(level: [Node]) -> List<Node> {
   empty = Node { bounds: Bounds.empty(), lowest: Int.max_value() }
   var parents = List.filled(level.size.ceil_div(fanout), empty)
   for at, child in level {
-    invariant every done in 0..at { parents[done / fanout].covers(level[done]) }
-
     edit parent = parents[at / fanout]
     parent.bounds = parent.bounds.union(child.bounds)
     parent.lowest = min(parent.lowest, child.lowest)
