@@ -140,6 +140,35 @@ test "a cell accepts a point within the tolerance, and none beyond it" {
   expect mesh.locate(vec3(1.1, 1.1, 0.5)) is :outside(_)
 }
 
+test "a point that's nudged by less than the tolerance is still found" (seed: u32) {
+  var rng = random.new(seed)
+  for tolerance in [1e-11, 1e-6, 0.1] {
+    mesh = mixed_mesh(edit rng, 0.15, Options { tolerance })
+    for _ in 0..10 {
+      probe = mesh.random_probe(edit rng)
+      position = probe.position + random_offset(edit rng, 0.5 * tolerance)
+      expect mesh.locate(position) is :inside(found) and found.cell <= probe.cell
+    }
+  }
+}
+
+test "cells of wildly mixed sizes don't panic, or lose their corners" (seed: u32) {
+  var rng = random.new(seed)
+  largest = rng.between(-1070, 165)
+  points = List.filled_by(8, _ => {
+    random_offset(edit rng, 1.0).map(x => x.ldexp(largest - rng.below(2) * rng.below(400)))
+  })
+
+  cells: List<Cell> = [
+    :quad([0, 1, 2, 3]),
+    :wedge([0, 1, 2, 3, 4, 5]),
+    :brick([0, 1, 2, 3, 4, 5, 6, 7]),
+  ]
+  mesh = Mesh(points, cells)
+  for point in points { expect mesh.locate(point) is not :outside(_) }
+  expect mesh.locate(vec3(max_coordinate, 0.0, 0.0)) is :outside(some(_))
+}
+
 test "outside a square block, the candidate is the block's nearest point" (seed: u32) {
   var rng = random.new(seed)
   mesh = mixed_mesh(edit rng, 0.0)
@@ -193,6 +222,16 @@ test "with too few iterations, a point of the mesh is unconverged and never outs
   }
 
   expect unconverged > 100
+}
+
+test "a cell that fails to converge gives way to a later one that accepts the point" {
+  trapezoid = [vec3(0.0, 0.0, 0.0), vec3(4.0, 0.0, 0.0), vec3(2.0, 2.0, 0.0), vec3(0.0, 2.0, 0.0)]
+  points = unit_cube().points + trapezoid
+  cells: List<Cell> = [:quad([8, 9, 10, 11]), :quad([0, 1, 2, 3])]
+  (options, position) = (Options { max_iterations: 1 }, vec3(0.25, 0.25, 0.0))
+  expect Mesh(points, cells[..1], options).locate(position) is :not_converged(_)
+  expect Mesh(points, cells, options).locate(position, each(0, 1)) is :inside(found)
+    and found.cell == 1
 }
 
 test "with a tolerance finer than rounding, a point of the mesh is never outside" {
