@@ -11,3 +11,11 @@
 3. My point goes to the lowest-numbered cell that accepts it.
 4. A hint never changes my answer.
 5. I'm never told that a point is outside when it's in a cell, or when the search failed to converge.
+
+## Other rules
+- A position between 0.9 and 1 tolerance from a curved cell may be either accepted or outside, since deciding at exactly the tolerance could take any amount of work. A nearer one is never outside.
+- Of equally near candidates, the lowest-numbered is returned. From so far off that rounding hides the tolerance, any of them may be.
+- A point that no cell uses isn't checked, and doesn't affect the default tolerance.
+- A tolerance has to be from 1e-150 to 1e50, and `max_iterations` at least 1.
+- One bad position fails the whole of `locate_all`, with a `BadPosition` that holds it.
+- `blend` panics unless it's given one value for each point, and a location that fits the mesh.

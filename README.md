@@ -1,2 +1,76 @@
 # cellfind
-A Stet package that finds which cell of a mesh holds a point, even when the cells have twisted sides.
+A Stet package that finds which cell of a mesh holds a point, even when the cells have twisted sides. It returns the cell, the point's local coordinates in it, and the weights that blend values at its corners. A mesh may mix quadrilaterals, wedges and bricks.
+
+Add it to your project with `stet add DIR local/cellfind`, where DIR is this folder.
+
+```stet
+import vectors { vec3 }
+import local/cellfind { Mesh }
+
+fn main() {
+  points = [vec3(0.0, 0.0, 0.0), vec3(4.0, 0.0, 0.0), vec3(2.0, 2.0, 0.0), vec3(0.0, 2.0, 0.0)]
+  pressures = [10.0, 20.0, 40.0, 30.0]
+  mesh = Mesh(points, [:quad([0, 1, 2, 3])])
+
+  match mesh.locate(vec3(0.75, 1.0, 0.0)) {
+    :inside(found) => Console.print("cell {found.cell}, pressure {mesh.blend(found, pressures)}")
+    :outside(_) => Console.print("outside the mesh")
+    :not_converged(candidate) => Console.print("cell {candidate.cell} didn't converge")
+  }
+}
+```
+That prints `cell 0, pressure 22.5`. `stet run demo/main.stet` probes a mesh with all three kinds of cell.
+
+## Calls
+| Call | What it does |
+|-|-|
+| `Mesh(points, cells, options)` | Checks and indexes a mesh, or fails with a `MeshError`. You can leave out `options`. |
+| `mesh.locate(position, hint)` | Returns an outcome. You can leave out `hint`, which is a cell to try first. |
+| `mesh.locate_all(positions, hint)` | Does that for each position, with the last cell found as the next hint. |
+| `mesh.blend(location, values)` | Blends a field that has one value for each of the mesh's points. |
+
+| Outcome | Meaning |
+|-|-|
+| `:inside(location)` | This is the lowest-numbered cell that accepts the position. |
+| `:outside(nearest)` | Every cell was ruled out. `nearest` is the nearest location found, or none if the mesh has no cells. |
+| `:not_converged(candidate)` | No cell accepted the position, but some couldn't rule it out. `candidate` is the nearest location found in those. |
+
+A `Location` has the `cell`, the `local` coordinates, the `weights`, and the `distance` from the position to the point that they describe. The weights are in the order of `mesh.cells[cell].corners()`, and never extrapolate beyond the cell.
+
+A corner or a position is refused if a coordinate is NaN or beyond ±1e50, where the search's arithmetic would overflow.
+
+## Cells
+Points and cells are numbered from 0. A cell lists its corners in this order, going around either way. Repeat a corner to make a triangle, a pyramid or a tetrahedron.
+
+| Cell | Local coordinates of its corners |
+|-|-|
+| `:quad` | (0,0,0) (1,0,0) (1,1,0) (0,1,0) |
+| `:wedge` | (0,0,0) (1,0,0) (0,1,0), and then the same at z = 1 |
+| `:brick` | (0,0,0) (1,0,0) (1,1,0) (0,1,0), and then the same at z = 1 |
+
+A quadrilateral is a surface in space, and needn't be flat. For a 2D mesh, use z = 0.
+
+## Options
+Pass them as in `cellfind.Options { tolerance: 1e-6 }`.
+- `tolerance` is how far from a cell a position may be and still be accepted, in the mesh's units. The default is 1e-12 of the largest coordinate of any corner. Raise it if your data was saved in single precision.
+- `max_iterations` is how many iterations of Newton's method a cell gets to accept or rule out a position. The default is 2,000, and most cells take under five.
+
+## How it works
+A tree of bounding boxes narrows the candidates, and Newton's method inverts each one's mapping, with its steps kept within the cell. Stopping short of a point doesn't show that it's outside. So a cell is only ruled out once a plane separates the point from each of its pieces, and it's halved until that happens or a piece reaches the point. A cell that runs out of iterations first has failed to converge. That can happen beside a cell that's folded or sheared almost flat, or with a tolerance finer than rounding.
+
+On one core, a million cells are indexed in half a second. A query in a twisted block then takes 2 to 7 µs, or about 30 µs outside it. In a curved boundary layer, whose cells are 100,000 times as wide as they're thick, it takes 70 to 170 µs. A good hint saves a tenth at most, since the lower-numbered candidates still have to be tried. test/large_mesh.stet measures these.
+
+## What's proved
+These hold of every call that returns, with floating-point rounding taken into account.
+- Every location's local coordinates are within its cell. Its weights are never negative, and sum to one within 1e-14.
+- The tree misses no cell whose bounding box has the position. If any of those cells accepts the position, it goes to the lowest-numbered one that does.
+- A hint never changes what `locate` returns, even where cells overlap or the hint names no cell.
+- The outcome is `:outside` only if all of those cells ruled the position out. If none accepted it and one failed to converge, it's `:not_converged`.
+
+**Checked on every call:** a cell accepts a position only after blending its corners by the weights, and finding the result within the tolerance.
+
+**Only tested,** on warped, folded, collapsed and very thin cells:
+- A cell's bounding box has all of its points, and the cell accepts them. It never rules one out, even when it runs out of iterations.
+- The weights are the usual shape functions of the local coordinates, and blending by them is right.
+- An outside position's candidate is the nearest point of the mesh. That's tested on square and mildly warped cells. The search within a cell is local, so on a strongly twisted one it may miss a nearer point.
+- A search always ends, and doesn't panic.
