@@ -97,6 +97,7 @@ pub type Mesh {
 }
   claim @max_iterations >= 1
   claim every cell in @cells { has_corners(@points, cell) }
+  // The tree has each cell's bounding box, under that cell's number.
   claim every cell: Int {
     every position: Point {
       @tree.has(cell, position)

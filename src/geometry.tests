@@ -1,13 +1,12 @@
-import arrays
 import random
 import vectors { vec3 }
-import ./samples { plain_position, random_local, random_offset, warped_corners }
+import ./samples { corner_array, plain_position, random_local, random_offset, warped_corners }
 
 const tolerance = 1e-12
 const plenty = 2000
 
 fn cell_of(shape: Shape, corners: [Point]) -> Geometry {
-  Geometry { shape, corners: arrays.filled_by(i => corners[i % corners.size]) }
+  Geometry { shape, corners: corner_array(corners) }
 }
 
 fn expect_own_points_accepted(edit rng: random.Rng, shape: Shape, corners: [Point]) {

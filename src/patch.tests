@@ -1,10 +1,9 @@
-import arrays
 import random
 import vectors { vec3 }
-import ./samples { plain_position, random_local, random_offset, warped_corners }
+import ./samples { corner_array, plain_position, random_local, random_offset, warped_corners }
 
 fn seen_from(position: Point, shape: Shape, corners: [Point]) -> Patch {
-  Patch { shape, corners: arrays.filled_by(i => corners[i % corners.size] - position) }
+  Patch { shape, corners: corner_array(corners.map(corner => corner - position)) }
 }
 
 test "a few iterations recover the local coordinates in a warped cell" (shape: Shape, seed: u32) {

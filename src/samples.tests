@@ -2,7 +2,7 @@
 
 import random { Rng }
 import vectors { vec3 }
-import ./shape { Point, Shape }
+import ./shape { Point, Shape, max_corners }
 
 // Maps local coordinates to space by interpolating along one axis at a time.
 pub fn plain_position(corners: [Point], local: Point) -> Point {
@@ -24,6 +24,13 @@ pub fn random_offset(edit rng: Rng, size: F64) -> Point {
 // Returns the corners of a unit cell, each moved by up to `warp` along each axis.
 pub fn warped_corners(edit rng: Rng, shape: Shape, warp: F64) -> List<Point> {
   shape.corners().map(corner => corner + random_offset(edit rng, warp))
+}
+
+// Fills the places that a shape doesn't use with NaN, so that a test notices if one is used.
+pub fn corner_array(corners: [Point]) -> [Point; max_corners] {
+  var array = [vec3(F64.nan(), F64.nan(), F64.nan()); max_corners]
+  for at, corner in corners { array[at] = corner }
+  array
 }
 
 // Returns local coordinates in the cell, which are often on a face, an edge or a corner.
