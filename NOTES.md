@@ -14,7 +14,7 @@
 
 ## Other rules
 - A position between 0.9 and 1 tolerance from a curved cell may be either accepted or outside, since deciding at exactly the tolerance could take any amount of work. A nearer one is never outside.
-- Of equally near candidates, the lowest-numbered is returned. From so far off that rounding hides the tolerance, any of them may be.
+- Of equally near candidates, the lowest-numbered is returned. Distances count as equal if they differ only by rounding, and by no more than the tolerance. From so far off that rounding hides the tolerance, any of them may be.
 - A point that no cell uses isn't checked, and doesn't affect the default tolerance.
 - A tolerance has to be from 1e-150 to 1e50, and `max_iterations` at least 1.
 - One bad position fails the whole of `locate_all`, with a `BadPosition` that holds it.

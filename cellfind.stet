@@ -92,6 +92,7 @@ pub type Mesh {
   pub readonly points: List<Point>,
   pub readonly cells: List<Cell>,
   pub readonly tolerance: F64,
+  largest_coordinate: F64,
   max_iterations: Int,
   tree: BoxTree,
 }
@@ -122,7 +123,14 @@ pub fn Mesh.new(
   if options.max_iterations < 1 { fail :bad_max_iterations }
 
   tree = BoxTree(cells.map(cell => Geometry.of(cell, points).bounds(tolerance)))
-  Mesh { points, cells, tolerance, max_iterations: options.max_iterations, tree }
+  Mesh {
+    points,
+    cells,
+    tolerance,
+    largest_coordinate: largest,
+    max_iterations: options.max_iterations,
+    tree,
+  }
 }
 
 // Finds the cell that holds `position`. `hint` is a cell to try first, such as the last one found.

@@ -37,6 +37,22 @@ fn unit_cube(options: Options = Options {}) -> Mesh {
   Mesh(shape.Shape.brick.corners(), [:brick([0, 1, 2, 3, 4, 5, 6, 7])], options)
 }
 
+// Returns a block of `count` bricks along each side, numbered along x, then y, then z.
+fn brick_block(count: Int, spacing: F64) -> Mesh {
+  (row, layer) = (count + 1, (count + 1) * (count + 1))
+  points = List.filled_by(layer * row, i => {
+    vec3(F64(i % row), F64(i / row % row), F64(i / layer)) * spacing
+  })
+
+  cells: List<Cell> = List.filled_by(count * count * count, i => {
+    a = i % count + i / count % count * row + i / count / count * layer
+    (b, c, d) = (a + 1, a + row + 1, a + row)
+    :brick([a, b, c, d, a + layer, b + layer, c + layer, d + layer])
+  })
+
+  Mesh(points, cells)
+}
+
 fn Mesh.corner_points(self, cell: Int) -> List<Point> {
   @cells[cell].corners().map(point => @points[point])
 }
@@ -71,6 +87,18 @@ fn Mesh.expect_consistent(self, location: Location, position: Point) {
   expect (blended - position).length() == location.distance
   size = corners.sum(corner => corner.length())
   expect (plain_position(corners, location.local) - blended).length() <= 1e-15 * size
+}
+
+// Searches each of `cells` in full. Expects none to be nearer than the candidate, and none that has
+// a lower number to be as near, apart from rounding.
+fn Mesh.expect_first_of_nearest(self, candidate: Location, cells: [Int], position: Point) {
+  expect cells.has(candidate.cell)
+  distances = cells.map(cell => @nearest_in(cell, position, F64.infinity()).distance)
+  least = distances.min() else panic("the candidate's cell is among them")
+  expect candidate.distance <= least + 1e-13
+  for at, cell in cells {
+    if cell < candidate.cell { expect distances[at] > least + 1e-14 }
+  }
 }
 
 fn Mesh.expect_found(self, probe: Probe) {
@@ -200,6 +228,35 @@ test "of equally near cells, the candidate is the lowest-numbered" {
   cells: List<Cell> = [:quad([0, 1, 2, 3]), :quad([4, 5, 6, 7])]
   mesh = Mesh(unit_cube().points, each(cells, cells.reversed()))
   expect mesh.locate(vec3(0.5, 0.5, 0.5), 1) is :outside(some(near)) and near.cell == 0
+}
+
+test "a clearance that rounds up doesn't cost a cell its tie" {
+  expect brick_block(4, 1.0).locate(vec3(1.0, 3.0, 5.455)) is :outside(some(near))
+    and near.cell == 56
+}
+
+test "above a shared edge or corner, the candidate is the lowest-numbered cell" (seed: u32) {
+  var rng = random.new(seed)
+  for spacing in [1.0, 0.1, 7e8 / 3.0] {
+    mesh = brick_block(4, spacing)
+    for _ in 0..20 {
+      (column, row) = (rng.below(4), rng.below(4))
+      along = if rng.chance(0.5) { 1.0 } else { 0.01 + 0.98 * rng.float() }
+      height = 4.001 + rng.float().ldexp(rng.between(-8, 8))
+      position = vec3(F64(column) + 1.0, F64(row) + along, height) * spacing
+      expect mesh.locate(position) is :outside(some(near)) and near.cell == 48 + 4 * row + column
+    }
+  }
+}
+
+test "skipping the distant cells loses neither the nearest candidate nor a tie" (seed: u32) {
+  var rng = random.new(seed)
+  mesh = mixed_mesh(edit rng, 0.15)
+  for _ in 0..5 {
+    position = vec3(1.5, 1.5, 1.5) + random_offset(edit rng, 4.0)
+    :outside(some(near)) = mesh.locate(position) else continue
+    mesh.expect_first_of_nearest(near, List.filled_by(mesh.cells.size, cell => cell), position)
+  }
 }
 
 test "the farthest position has a candidate, unless the mesh has no cells" {

@@ -2,6 +2,9 @@
 
 part of cellfind
 
+// What rounding may add to a distance, as a share of the coordinates that it comes from.
+const tie_share = 16.0 * F64.epsilon()
+
 // Either a cell accepted the position, or these are the cells that failed to converge.
 type Scan = accepted(cell: Int, local: Point) | undecided(List<Int>)
 
@@ -55,30 +58,38 @@ fn Mesh.outcome(self, scan: Scan, position: Point) -> Outcome {
     :accepted(cell, local) => :inside(@location(cell, local, position))
     :undecided(cells) => {
       candidates = cells.map(cell => @nearest_in(cell, position, F64.infinity()))
-      best =
-        candidates.min_by(candidate => candidate.distance) else return :outside(@nearest(position))
+      best = @nearest_of(candidates) else return :outside(@nearest(position))
       :not_converged(best)
     }
   }
 }
 
-// Of equally near candidates, this picks the lowest-numbered.
 fn Mesh.nearest(self, position: Point) -> Location? {
   claim if result is some(nearest) { @describes(nearest, position) }
 
-  var best: Location? = none, reach = F64.infinity()
+  var candidates = List<Location>(), least = F64.infinity()
   @tree.visit_nearest(position, cell => {
-    candidate = @nearest_in(cell, position, reach)
-    wins_tie = candidate.distance == reach and best is some(earlier) and cell < earlier.cell
-    if candidate.distance < reach or wins_tie {
-      reach = candidate.distance
-      best = candidate
-    }
-
-    reach
+    // A cell mustn't give up just because rounding has put it beyond one that it ties with.
+    candidate = @nearest_in(cell, position, @tie_limit(least))
+    least = min(least, candidate.distance)
+    candidates.push(candidate)
+    least
   })
 
-  best
+  @nearest_of(candidates)
+}
+
+// Of equally near candidates, this picks the lowest-numbered.
+fn Mesh.nearest_of(self, candidates: [Location]) -> Location? {
+  nearest = try candidates.min_by(candidate => candidate.distance)
+  limit = @tie_limit(nearest.distance)
+  candidates.min_by(candidate => (candidate.distance > limit, candidate.cell))
+}
+
+// Returns the greatest distance that counts as equal to `distance`. Two cells that share a point
+// blend their corners to it in different orders, so their distances can differ by rounding.
+fn Mesh.tie_limit(self, distance: F64) -> F64 {
+  distance + min(tie_share * (@largest_coordinate + distance), @tolerance)
 }
 
 fn Mesh.nearest_in(self, cell: Int, position: Point, reach: F64) -> Location {
