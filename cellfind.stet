@@ -96,6 +96,8 @@ pub type Mesh {
   max_iterations: Int,
   tree: BoxTree,
 }
+  claim min_tolerance <= @tolerance <= max_coordinate
+  claim 0.0 <= @largest_coordinate <= max_coordinate
   claim @max_iterations >= 1
   claim every cell in @cells { has_corners(@points, cell) }
   // The tree has each cell's bounding box, under that cell's number.
@@ -184,6 +186,7 @@ pub fn Mesh.blend(self, location: Location, values: [F64]) -> F64 {
 
 // Checks every corner of every cell on the way. A point that no cell uses is never looked at.
 fn largest_coordinate(points: [Point], cells: [Cell]) -> F64 fails MeshError {
+  claim if succeeds { 0.0 <= result <= max_coordinate }
   claim if succeeds {
     every cell in cells { has_corners(points, cell) }
   }

@@ -5,6 +5,13 @@ import ./src/samples { plain_position, random_local, random_offset }
 // The sample meshes have this many unit cells along each side.
 const side = 3
 
+const trapezoid: List<Point> = [
+  vec3(0.0, 0.0, 0.0),
+  vec3(4.0, 0.0, 0.0),
+  vec3(2.0, 2.0, 0.0),
+  vec3(0.0, 2.0, 0.0),
+]
+
 // Returns a block of bricks and pairs of wedges, with quadrilaterals on some of the bricks' faces.
 // Each point is moved by up to `warp` along each axis, and the cells are numbered at random.
 fn mixed_mesh(edit rng: Rng, warp: F64, options: Options = Options {}) -> Mesh {
@@ -111,8 +118,7 @@ fn Mesh.expect_found(self, probe: Probe) {
 }
 
 test "a point of a trapezoid has the weights that were worked out by hand" {
-  points = [vec3(0.0, 0.0, 0.0), vec3(4.0, 0.0, 0.0), vec3(2.0, 2.0, 0.0), vec3(0.0, 2.0, 0.0)]
-  mesh = Mesh(points, [:quad([0, 1, 2, 3])])
+  mesh = Mesh(trapezoid, [:quad([0, 1, 2, 3])])
   expect mesh.locate(vec3(0.75, 1.0, 0.0)) == :inside(Location {
     cell: 0,
     local: vec3(0.25, 0.5, 0.0),
@@ -281,8 +287,29 @@ test "with too few iterations, a point of the mesh is unconverged and never outs
   expect unconverged > 100
 }
 
+test "of the cells that fail to converge, the nearest has the candidate" {
+  var rng = random.new(5), contested = 0
+  mesh = mixed_mesh(edit rng, 0.5, Options { max_iterations: 1 })
+  for _ in 0..100 {
+    position = mesh.random_probe(edit rng).position
+    :not_converged(best) = mesh.locate(position) else continue
+    undecided = List.filled_by(mesh.cells.size, cell => cell).filter(cell => {
+      mesh.box_has(cell, position) and mesh.verdict(cell, position) is :not_converged
+    })
+
+    mesh.expect_first_of_nearest(best, undecided, position)
+    if undecided.size > 1 { contested += 1 }
+  }
+
+  expect contested > 20
+}
+
+test "of two copies of a cell that fails to converge, the first has the candidate" {
+  mesh = Mesh(trapezoid, [:quad([0, 1, 2, 3]), :quad([0, 1, 2, 3])], Options { max_iterations: 1 })
+  expect mesh.locate(vec3(0.25, 0.25, 0.0), 1) is :not_converged(best) and best.cell == 0
+}
+
 test "a cell that fails to converge gives way to a later one that accepts the point" {
-  trapezoid = [vec3(0.0, 0.0, 0.0), vec3(4.0, 0.0, 0.0), vec3(2.0, 2.0, 0.0), vec3(0.0, 2.0, 0.0)]
   points = unit_cube().points + trapezoid
   cells: List<Cell> = [:quad([8, 9, 10, 11]), :quad([0, 1, 2, 3])]
   (options, position) = (Options { max_iterations: 1 }, vec3(0.25, 0.25, 0.0))

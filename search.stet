@@ -69,6 +69,8 @@ fn Mesh.nearest(self, position: Point) -> Location? {
 
   var candidates = List<Location>(), least = F64.infinity()
   @tree.visit_nearest(position, cell => {
+    invariant every found in candidates { @describes(found, position) and not found.distance < 0.0 }
+
     // A cell mustn't give up just because rounding has put it beyond one that it ties with.
     candidate = @nearest_in(cell, position, @tie_limit(least))
     least = min(least, candidate.distance)
@@ -81,6 +83,14 @@ fn Mesh.nearest(self, position: Point) -> Location? {
 
 // Of equally near candidates, this picks the lowest-numbered.
 fn Mesh.nearest_of(self, candidates: [Location]) -> Location? {
+  proved require every candidate in candidates { not candidate.distance < 0.0 }
+
+  claim (result is none) == candidates.is_empty()
+  claim if result is some(chosen) {
+    (any candidate in candidates { identical(candidate, chosen) })
+      and every other in candidates { @may_prefer(chosen, other) }
+  }
+
   nearest = try candidates.min_by(candidate => candidate.distance)
   limit = @tie_limit(nearest.distance)
   candidates.min_by(candidate => (candidate.distance > limit, candidate.cell))
@@ -89,10 +99,15 @@ fn Mesh.nearest_of(self, candidates: [Location]) -> Location? {
 // Returns the greatest distance that counts as equal to `distance`. Two cells that share a point
 // blend their corners to it in different orders, so their distances can differ by rounding.
 fn Mesh.tie_limit(self, distance: F64) -> F64 {
+  claim not result > distance + @tolerance
+  claim if not distance < 0.0 { not result < distance }
+
   distance + min(tie_share * (@largest_coordinate + distance), @tolerance)
 }
 
 fn Mesh.nearest_in(self, cell: Int, position: Point, reach: F64) -> Location {
+  claim result.cell == cell and @describes(result, position) and not result.distance < 0.0
+
   @location(cell, @geometry(cell).nearest_local(position, reach, @max_iterations), position)
 }
 
@@ -123,6 +138,11 @@ spec fn Mesh.is_right(self, outcome: Outcome, position: Point) -> Bool {
     :not_converged(candidate) => @none_accepts(position, @cells.size)
       and @fails_to_converge(candidate.cell, position)
       and @describes(candidate, position)
+      and every cell in 0..@cells.size {
+        if @fails_to_converge(cell, position) {
+          @may_prefer(candidate, @nearest_in(cell, position, F64.infinity()))
+        }
+      }
   }
 }
 
@@ -156,6 +176,13 @@ spec fn Mesh.all_rule_out(self, position: Point, limit: Int, except: [Int]) -> B
 
 spec fn Mesh.fails_to_converge(self, cell: Int, position: Point) -> Bool {
   @tree.has(cell, position) and @verdict(cell, position) is :not_converged
+}
+
+// `chosen` is as near as `other`, within the tolerance, and has the lower number unless it's
+// nearer.
+spec fn Mesh.may_prefer(self, chosen: Location, other: Location) -> Bool {
+  not chosen.distance > other.distance + @tolerance
+    and (chosen.cell <= other.cell or not chosen.distance >= other.distance)
 }
 
 // The weights and the distance are the right ones for the location's cell and local coordinates.

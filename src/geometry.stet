@@ -49,6 +49,8 @@ pub fn Geometry.position_at(self, local: Point) -> Point {
 }
 
 pub fn Geometry.distance_at(self, local: Point, position: Point) -> F64 {
+  claim not result < 0.0
+
   (@position_at(local) - position).length()
 }
 
