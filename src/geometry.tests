@@ -91,3 +91,37 @@ test "a cell whose Jacobian is singular at the center still decides" {
   expect cell.verdict(vec3(0.6, 0.5, 0.5), tolerance, plenty) == :outside
   expect cell.verdict(vec3(0.6, 0.5, 0.5), tolerance, 1) == :not_converged
 }
+
+// A few iterations on a strongly warped cell leave the clearance to decide, so this fails if a cell
+// rules out a point on less than NOTES.md promises.
+test "a point within 0.9 of the tolerance is never outside" (shape: Shape, seed: u32) {
+  var rng = random.new(seed)
+  corners = warped_corners(edit rng, shape, 0.6)
+  for margin in [1e-3, 0.1, 1.0] {
+    for _ in 0..10 {
+      nudge = random_offset(edit rng, 1.0).normalize_or_zero() * (0.899 * margin)
+      position = plain_position(corners, random_local(edit rng, shape)) + nudge
+      for iterations in [1, 2, 3, plenty] {
+        expect cell_of(shape, corners).verdict(position, margin, iterations) != :outside
+      }
+    }
+  }
+}
+
+test "above a saddle, the nearest point is a raised corner and not the level center" {
+  heights = [1.0, -1.0, 1.0, -1.0]
+  corners = List.filled_by(4, i => Shape.quad.corners()[i] + vec3(0.0, 0.0, heights[i]))
+  local = cell_of(:quad, corners).nearest_local(vec3(0.5, 0.5, 5.0), F64.infinity(), plenty)
+  expect plain_position(corners, local).z == 1.0
+}
+
+test "no corner of a twisted cell is nearer than its nearest point" (shape: Shape, seed: u32) {
+  var rng = random.new(seed)
+  corners = warped_corners(edit rng, shape, 1.0)
+  for _ in 0..20 {
+    position = random_offset(edit rng, 5.0)
+    local = cell_of(shape, corners).nearest_local(position, F64.infinity(), plenty)
+    distance = (plain_position(corners, local) - position).length()
+    for corner in corners { expect distance <= (corner - position).length() + 1e-14 }
+  }
+}
