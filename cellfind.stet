@@ -8,6 +8,7 @@ part search
 import ./src/box_tree { BoxTree }
 import ./src/cell as cell_list { shape_of }
 import ./src/geometry { Geometry, Verdict }
+import ./src/interpolation { are_within, interpolate, weighted_point, weighted_sum }
 import ./src/shape
 
 // This is std's `vectors.Vec3<F64>`, so make one with `vectors.vec3(x, y, z)`.
@@ -176,12 +177,46 @@ pub fn Mesh.blend(self, location: Location, values: [F64]) -> F64 {
   require 0 <= location.cell < @cells.size
   require location.weights.size == @cells[location.cell].corners().size
 
+  spec at_corners = @cells[location.cell].corners().map(point => values[point])
+
+  claim identical(result, weighted_sum(location.weights, at_corners, at_corners.size))
+
   var total = 0.0
   for corner, point in @cells[location.cell].corners() {
+    invariant identical(total, weighted_sum(location.weights, at_corners, corner))
+
     total += location.weights[corner] * values[point]
   }
 
   total
+}
+
+// The weights of any location that `locate` returns are the shape functions of its local
+// coordinates. Blending a field by them interpolates it there, apart from rounding.
+pub proof fn blend_interpolates(
+  mesh: Mesh,
+  location: Location,
+  position: Point,
+  values: [F64],
+  scale: F64,
+) {
+  require mesh.describes(location, position), values.size == mesh.points.size
+
+  spec cell = mesh.cells[location.cell]
+  spec at_corners = cell.corners().map(point => values[point])
+
+  claim if are_within(shape_of(cell), at_corners, scale) {
+    (mesh.blend(location, values) - interpolate(shape_of(cell), at_corners, location.local)).abs()
+      <= 2e-14 * scale
+  } by {
+    interpolation.weights_interpolate(
+      shape_of(cell),
+      location.local,
+      location.weights,
+      at_corners,
+      scale,
+    )
+  }
 }
 
 // Checks every corner of every cell on the way. A point that no cell uses is never looked at.

@@ -119,9 +119,11 @@ fn Mesh.verdict(self, cell: Int, position: Point) -> Verdict {
 
 fn Mesh.location(self, cell: Int, local: Point, position: Point) -> Location {
   claim result.cell == cell and identical(result.local, local)
+  claim identical(result.distance, @geometry(cell).distance_at(local, position))
   claim if shape_of(@cells[cell]).contains(local) { @describes(result, position) }
 
   geometry = @geometry(cell)
+  prove identical(geometry.corners[..geometry.shape.corner_count], @corners_of(cell))
   weights = geometry.shape.weights(local)
   distance = geometry.distance_at(local, position)
   Location { cell, local, weights: weights[..geometry.shape.corner_count], distance }
@@ -188,10 +190,19 @@ spec fn Mesh.may_prefer(self, chosen: Location, other: Location) -> Bool {
 // The weights and the distance are the right ones for the location's cell and local coordinates.
 spec fn Mesh.describes(self, location: Location, position: Point) -> Bool {
   if not 0 <= location.cell < @cells.size { return false }
-  geometry = @geometry(location.cell)
-  weights = geometry.shape.weights(location.local)
-  geometry.shape.contains(location.local)
+  (kind, corners) = (shape_of(@cells[location.cell]), @corners_of(location.cell))
+  weights = kind.weights(location.local)
+  kind.contains(location.local)
     and shape.are_sound_weights(weights)
-    and identical(location.weights, weights[..geometry.shape.corner_count])
-    and identical(location.distance, geometry.distance_at(location.local, position))
+    and identical(location.weights, weights[..corners.size])
+    and identical(
+      location.distance,
+      (weighted_point(location.weights, corners, corners.size) - position).length(),
+    )
+}
+
+spec fn Mesh.corners_of(self, cell: Int) -> [Point] {
+  require 0 <= cell < @cells.size
+
+  @cells[cell].corners().map(point => @points[point])
 }

@@ -6,6 +6,7 @@
 
 import ./bounds { Bounds }
 import ./cell { Cell, shape_of }
+import ./interpolation { weighted_point }
 import ./patch { Patch }
 import ./shape { Cut, Point, Shape, max_corners }
 
@@ -28,6 +29,9 @@ const iterations_per_piece = 16
 const iterations_for_nearest = 64
 
 pub fn Geometry.of(cell: Cell, points: [Point]) -> Geometry {
+  claim result.shape == shape_of(cell)
+  claim every corner, point in cell.corners() { identical(result.corners[corner], points[point]) }
+
   var corners = [Point.zero(); max_corners]
   for corner, point in cell.corners() { corners[corner] = points[point] }
   Geometry { shape: shape_of(cell), corners }
@@ -42,9 +46,18 @@ pub fn Geometry.bounds(self, tolerance: F64) -> Bounds {
 
 // Returns the position that the weights at `local` blend the corners to.
 pub fn Geometry.position_at(self, local: Point) -> Point {
+  spec count = @shape.corner_count
+
+  claim identical(result, weighted_point(@shape.weights(local)[..count], @corners[..count], count))
+
   weights = @shape.weights(local)
   var position = Point.zero()
-  for corner in 0..@shape.corner_count { position += @corners[corner] * weights[corner] }
+  for corner in 0..@shape.corner_count {
+    invariant identical(position, weighted_point(weights[..count], @corners[..count], corner))
+
+    position += @corners[corner] * weights[corner]
+  }
+
   position
 }
 

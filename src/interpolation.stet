@@ -1,0 +1,96 @@
+// What a cell is, for claims to use: all that lies between its corners, along one axis at a time.
+// None of this runs, and it doesn't use the weights that it's there to judge.
+
+import vectors { Axis, vec3 }
+import ./shape { Point, Shape }
+
+// The prover only follows rounding in numbers of moderate size, and the search squares its lengths.
+// So the claims about rounding are for sizes between these two.
+pub const min_size = 1e-24
+pub const max_size = 1e24
+
+// Returns the value at `local` of a field that has the values `v` at the corners.
+pub spec fn interpolate(shape: Shape, v: [F64], local: Point) -> F64 {
+  require v.size >= shape.corner_count
+
+  (r, s, t) = (local.x, local.y, local.z)
+  match shape {
+    :quad => on_square(v[0], v[1], v[2], v[3], r, s)
+    :wedge => between(on_triangle(v[0], v[1], v[2], r, s), on_triangle(v[3], v[4], v[5], r, s), t)
+    :brick =>
+      between(on_square(v[0], v[1], v[2], v[3], r, s), on_square(v[4], v[5], v[6], v[7], r, s), t)
+  }
+}
+
+// Returns one coordinate of each point.
+pub spec fn along(axis: Axis, points: [Point]) -> [F64] {
+  points.map(point => point.component(axis))
+}
+
+spec fn between(a: F64, b: F64, t: F64) -> F64 { a * (1.0 - t) + b * t }
+
+spec fn on_square(a: F64, b: F64, c: F64, d: F64, r: F64, s: F64) -> F64 {
+  between(between(a, b, r), between(d, c, r), s)
+}
+
+spec fn on_triangle(a: F64, b: F64, c: F64, r: F64, s: F64) -> F64 {
+  a * (1.0 - r - s) + b * r + c * s
+}
+
+// Adds up the first `count` products, in order.
+pub spec fn weighted_sum(weights: [F64], values: [F64], count: Int) -> F64 {
+  require count <= weights.size, count <= values.size
+
+  if count <= 0 { return 0.0 }
+  weighted_sum(weights, values, count - 1) + weights[count - 1] * values[count - 1]
+}
+
+pub spec fn weighted_point(weights: [F64], points: [Point], count: Int) -> Point {
+  require count <= weights.size, count <= points.size
+
+  vec3(
+    weighted_sum(weights, along(0, points), count),
+    weighted_sum(weights, along(1, points), count),
+    weighted_sum(weights, along(2, points), count),
+  )
+}
+
+// The lemmas leave some room beyond the sizes, for the sums and differences that they're given.
+pub spec fn is_scale(scale: F64) -> Bool { 0.1 * min_size <= scale <= 10.0 * max_size }
+
+// The shape's corners all have values, and none is larger than `scale`.
+pub spec fn are_within(shape: Shape, values: [F64], scale: F64) -> Bool {
+  is_scale(scale)
+    and values.size >= shape.corner_count
+    and every corner in 0..shape.corner_count { values[corner].abs() <= scale }
+}
+
+// The weights are the shape functions: blending any field by them interpolates it.
+pub proof fn weights_interpolate(shape: Shape, local: Point, w: [F64], v: [F64], scale: F64) {
+  require shape.contains(local), are_within(shape, v, scale)
+  require identical(w, shape.weights(local)[..shape.corner_count])
+
+  claim (weighted_sum(w, v, w.size) - interpolate(shape, v, local)).abs() <= 2e-14 * scale
+
+  all = shape.weights(local)
+  four = 0.0 + all[0] * v[0] + all[1] * v[1] + all[2] * v[2] + all[3] * v[3]
+  prove identical(weighted_sum(w, v, 4), four) by { unfold weighted_sum(w, v, 4) 5 }
+  prove v[0].abs() <= scale and v[1].abs() <= scale and v[2].abs() <= scale and v[3].abs() <= scale
+  if shape is :quad {
+    prove (four - interpolate(shape, v, local)).abs() <= 2e-14 * scale
+    return
+  }
+
+  six = four + all[4] * v[4] + all[5] * v[5]
+  prove identical(weighted_sum(w, v, 6), six) by { unfold weighted_sum(w, v, 6) 3 }
+  prove v[4].abs() <= scale and v[5].abs() <= scale
+  if shape is :wedge {
+    prove (six - interpolate(shape, v, local)).abs() <= 2e-14 * scale
+    return
+  }
+
+  eight = six + all[6] * v[6] + all[7] * v[7]
+  prove identical(weighted_sum(w, v, 8), eight) by { unfold weighted_sum(w, v, 8) 3 }
+  prove v[6].abs() <= scale and v[7].abs() <= scale
+  prove (eight - interpolate(shape, v, local)).abs() <= 2e-14 * scale
+}
