@@ -101,6 +101,7 @@ pub type Mesh {
   claim 0.0 <= @largest_coordinate <= max_coordinate
   claim @max_iterations >= 1
   claim every cell in @cells { has_corners(@points, cell) }
+  claim @tree.box_count() == @cells.size
   // The tree has each cell's bounding box, under that cell's number.
   claim every cell: Int {
     every position: Point {
@@ -120,6 +121,9 @@ pub fn Mesh.new(
   take cells: List<Cell>,
   options: Options = Options {},
 ) -> Mesh fails MeshError {
+  claim never panics except ["deep recursion"]
+  claim terminates
+
   largest = largest_coordinate(points, cells)
   tolerance = options.tolerance else max(default_tolerance_share * largest, min_tolerance)
   if not min_tolerance <= tolerance <= max_coordinate { fail :bad_tolerance }
@@ -139,6 +143,8 @@ pub fn Mesh.new(
 // Finds the cell that holds `position`. `hint` is a cell to try first, such as the last one found.
 // It never changes the answer, even if it isn't the number of any cell.
 pub fn Mesh.locate(self, position: Point, hint: Int? = none) -> Outcome fails BadPosition {
+  claim never panics
+  claim terminates
   claim fails == not is_in_range(position)
   claim if succeeds { @is_right(result, position) }
 
@@ -155,6 +161,8 @@ pub proof fn hint_changes_nothing(mesh: Mesh, position: Point, hint: Int?) {
 // Locates each position in turn, with the last cell found as the hint for the next.
 pub fn Mesh.locate_all(self, positions: [Point], hint: Int? = none) -> List<Outcome>
     fails BadPosition {
+  claim never panics
+  claim terminates
   claim fails == positions.any(position => not is_in_range(position))
   claim if succeeds {
     result.size == positions.size
@@ -179,6 +187,7 @@ pub fn Mesh.blend(self, location: Location, values: [F64]) -> F64 {
 
   spec at_corners = @cells[location.cell].corners().map(point => values[point])
 
+  claim never panics
   claim identical(result, weighted_sum(location.weights, at_corners, at_corners.size))
 
   var total = 0.0

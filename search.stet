@@ -65,18 +65,26 @@ fn Mesh.outcome(self, scan: Scan, position: Point) -> Outcome {
 }
 
 fn Mesh.nearest(self, position: Point) -> Location? {
+  claim terminates
+  claim (result is none) == @cells.is_empty()
   claim if result is some(nearest) { @describes(nearest, position) }
 
   var candidates = List<Location>(), least = F64.infinity()
-  @tree.visit_nearest(position, cell => {
+  var walk = @tree.nearest_first(position)
+  while walk.next_within(least) is some(cell) {
+    invariant walk.box_count() == @cells.size
+    invariant if candidates.is_empty() {
+      least == F64.infinity() and walk.is_over() == @cells.is_empty()
+    }
+
     invariant every found in candidates { @describes(found, position) and not found.distance < 0.0 }
+    decreases walk.work_left()
 
     // A cell mustn't give up just because rounding has put it beyond one that it ties with.
     candidate = @nearest_in(cell, position, @tie_limit(least))
     least = min(least, candidate.distance)
     candidates.push(candidate)
-    least
-  })
+  }
 
   @nearest_of(candidates)
 }
@@ -111,7 +119,13 @@ fn Mesh.nearest_in(self, cell: Int, position: Point, reach: F64) -> Location {
   @location(cell, @geometry(cell).nearest_local(position, reach, @max_iterations), position)
 }
 
-fn Mesh.geometry(self, cell: Int) -> Geometry { Geometry.of(@cells[cell], @points) }
+fn Mesh.geometry(self, cell: Int) -> Geometry {
+  require 0 <= cell < @cells.size
+
+  claim never panics
+
+  Geometry.of(@cells[cell], @points)
+}
 
 fn Mesh.verdict(self, cell: Int, position: Point) -> Verdict {
   @geometry(cell).verdict(position, @tolerance, @max_iterations)
@@ -136,6 +150,7 @@ spec fn Mesh.is_right(self, outcome: Outcome, position: Point) -> Bool {
       and found.distance <= @tolerance
       and @is_first_to_accept(found.cell, found.local, position)
     :outside(nearest) => @all_rule_out(position, @cells.size, except: [])
+      and (nearest is none) == @cells.is_empty()
       and if nearest is some(candidate) { @describes(candidate, position) }
     :not_converged(candidate) => @none_accepts(position, @cells.size)
       and @fails_to_converge(candidate.cell, position)

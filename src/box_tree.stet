@@ -15,6 +15,11 @@ data Node { bounds: Bounds, lowest: Int }
 pub type BoxTree { levels: List<List<Node>> }
   claim @levels.size >= 1 and @levels[@levels.size - 1].size <= fanout
   claim every i in 1..@levels.size { encloses(@levels[i], @levels[i - 1]) }
+  claim every i in 1..@levels.size { @levels[i].size == @levels[i - 1].size.ceil_div(fanout) }
+  claim every level in @levels { level.is_empty() == @levels[0].is_empty() }
+  claim every leaf in @levels[0] { 0 <= leaf.lowest < @levels[0].size }
+
+pub spec fn BoxTree.box_count(self) -> Int { @levels[0].size }
 
 // Says whether the box with this number has the point.
 pub spec fn BoxTree.has(self, number: Int, point: Point) -> Bool {
@@ -23,6 +28,7 @@ pub spec fn BoxTree.has(self, number: Int, point: Point) -> Bool {
 
 // A box's number is its position in `boxes`.
 pub fn BoxTree.new(boxes: [Bounds]) -> BoxTree {
+  claim result.box_count() == boxes.size
   claim every number: Int {
     every point: Point {
       result.has(number, point) == (0 <= number < boxes.size and boxes[number].has(point))
@@ -41,6 +47,7 @@ pub fn BoxTree.new(boxes: [Bounds]) -> BoxTree {
 
 // Returns the numbers under `limit` of the boxes that have the point, in rising order.
 pub fn BoxTree.holding(self, point: Point, limit: Int) -> List<Int> {
+  claim never panics
   claim result.is_sorted()
   claim every number in result { number < limit and @has(number, point) }
   claim every number: Int {
@@ -68,23 +75,99 @@ pub fn BoxTree.holding(self, point: Point, limit: Int) -> List<Int> {
 // A node that's waiting to be visited.
 data Waiting { distance: F64, level: Int, at: Int }
 
-// Passes `visit` the boxes' numbers, starting with the nearest to `point`. `visit` returns the
-// distance that a box has to be under to be of any more use.
-pub fn BoxTree.visit_nearest(self, point: Point, visit: fn(Int) -> F64) {
-  var queue = Heap<Waiting>(), reach = F64.infinity()
-  queue.push(Waiting { distance: 0.0, level: @levels.size, at: 0 }, is_nearer)
-  while queue.pop(is_nearer) is some(node) and node.distance < reach {
-    if node.level == 0 {
-      reach = visit(@levels[0][node.at].lowest)
-      continue
-    }
+// A walk over a tree's boxes, starting with the nearest to `point`.
+pub type Walk { tree: read BoxTree, point: Point, queue: Heap<Waiting> }
+  claim every node in @queue.items() { @tree.has_node(node.level, node.at) }
 
-    level = node.level - 1
-    for at in node.at * fanout..min((node.at + 1) * fanout, @levels[level].size) {
-      distance = @levels[level][at].bounds.distance_to(point)
-      if distance < reach { queue.push(Waiting { distance, level, at }, is_nearer) }
-    }
+pub fn BoxTree.nearest_first(self, point: Point) -> Walk {
+  claim result.box_count() == @box_count()
+  claim result.is_over() == (@box_count() == 0)
+
+  var queue = Heap<Waiting>()
+  if not @levels[0].is_empty() {
+    queue.push(Waiting { distance: 0.0, level: @levels.size, at: 0 }, is_nearer)
   }
+
+  Walk { tree: self, point, queue }
+}
+
+// Returns the number of the next box that's nearer than `reach`. Those that aren't may be dropped,
+// so `reach` mustn't grow from one call to the next.
+pub fn Walk.next_within(edit self, reach: F64) -> Int? {
+  claim terminates
+  claim @box_count() == (old self).box_count()
+  claim if result is some(number) {
+    0 <= number < @box_count() and 0 <= @work_left() < (old self).work_left()
+  }
+
+  claim if reach == F64.infinity() and not (old self).is_over() { result is not none }
+
+  while @queue.pop(is_nearer) is some(node) and is_within(node.distance, reach) {
+    invariant every waiting in @queue.items() { @tree.has_node(waiting.level, waiting.at) }
+    invariant @work_left() <= (old self).work_left()
+    invariant if reach == F64.infinity() and not (old self).is_over() { not @is_over() }
+    decreases @work_left()
+
+    if node.level == 0 { return @tree.levels[0][node.at].lowest }
+    queue_children(@tree, node, @point, reach, edit @queue)
+  }
+
+  none
+}
+
+fn queue_children(
+  tree: BoxTree,
+  parent: Waiting,
+  point: Point,
+  reach: F64,
+  edit queue: Heap<Waiting>,
+) {
+  proved require parent.level >= 1 and tree.has_node(parent.level, parent.at)
+  proved require every node in queue.items() { tree.has_node(node.level, node.at) }
+
+  claim never panics
+  claim every node in queue.items() { tree.has_node(node.level, node.at) }
+  claim work_in(queue.items()) < work_in((old queue).items()) + most_nodes_from(parent.level)
+  claim if reach == F64.infinity() { queue.size > 0 }
+
+  level = parent.level - 1
+  first = parent.at * fanout
+  for at in first..min(first + fanout, tree.levels[level].size) {
+    invariant every node in queue.items() { tree.has_node(node.level, node.at) }
+    invariant work_in(queue.items())
+      <= work_in((old queue).items()) + (at - first) * most_nodes_from(level)
+    invariant if reach == F64.infinity() and at > first { queue.size > 0 }
+
+    distance = tree.levels[level][at].bounds.distance_to(point)
+    if is_within(distance, reach) { queue.push(Waiting { distance, level, at }, is_nearer) }
+  }
+}
+
+fn is_within(distance: F64, reach: F64) -> Bool { distance < reach or reach == F64.infinity() }
+
+pub spec fn Walk.box_count(self) -> Int { @tree.box_count() }
+
+pub spec fn Walk.is_over(self) -> Bool { @queue.size == 0 }
+
+// At most this many nodes are still to be visited.
+pub spec fn Walk.work_left(self) -> Int { work_in(@queue.items()) }
+
+spec fn work_in(queue: [Waiting]) -> Int {
+  claim result >= 0
+
+  queue.sum(node => most_nodes_from(node.level))
+}
+
+spec fn most_nodes_from(level: Int) -> Int {
+  claim result >= 1
+
+  if level <= 0 { 1 } else { 1 + fanout * most_nodes_from(level - 1) }
+}
+
+// A tree that has boxes also has a root above its last level, which isn't stored.
+spec fn BoxTree.has_node(self, level: Int, at: Int) -> Bool {
+  if level == @levels.size { return at == 0 and @levels[level - 1].size > 0 }
+  0 <= level < @levels.size and 0 <= at < @levels[level].size
 }
 
 // A tie goes to the node that's nearer to the leaves, so that the search soon has a reach.
@@ -114,6 +197,9 @@ spec fn Node.covers(self, child: Node) -> Bool {
 
 // Replaces `found` with those children of `parents` that may hold the point.
 fn find_children(level: [Node], parents: [Int], point: Point, limit: Int, edit found: List<Int>) {
+  proved require every parent in parents { 0 <= parent <= level.size }
+
+  claim never panics
   claim every at in found { 0 <= at < level.size and level[at].may_hold(point, limit) }
   claim every at, node in level {
     if parents.has(at / fanout) and node.may_hold(point, limit) { found.has(at) }
@@ -144,6 +230,7 @@ fn parents_of(level: [Node]) -> List<Node> {
 data Entry { center: Point, number: Int }
 
 fn leaves_for(boxes: [Bounds]) -> List<Node> {
+  claim result.size == boxes.size
   claim every leaf in result {
     0 <= leaf.lowest < boxes.size and identical(leaf.bounds, boxes[leaf.lowest])
   }

@@ -29,6 +29,9 @@ const iterations_per_piece = 16
 const iterations_for_nearest = 64
 
 pub fn Geometry.of(cell: Cell, points: [Point]) -> Geometry {
+  proved require every point in cell.corners() { 0 <= point < points.size }
+
+  claim never panics
   claim result.shape == shape_of(cell)
   claim every corner, point in cell.corners() { identical(result.corners[corner], points[point]) }
 

@@ -17,14 +17,23 @@ const parallel_limit = 1e-28
 
 // Returns the step to the point of the linear cell that's nearest to the query point.
 pub fn Linear.step(self, shape: Shape) -> Step {
+  claim never panics
+
   free = if shape is :quad { none } else { @solve() }
   if free is some(local) and shape.contains(local) { return Step { local, gap: Point.zero() } }
 
   // The nearest point is on a face that the free step crosses, or on any face of a flat cell.
   var best: Step? = none
-  for face in shape.faces() {
-    if free is some(local) and (local - face.origin).dot(face.outward) < 0.0 { continue }
+  for at, face in shape.faces() {
+    invariant best is not none
+      or every earlier in shape.faces()[..at] { free is some(local) and earlier.has_behind(local) }
+
+    if free is some(local) and face.has_behind(local) { continue }
     best = nearer(best, @step_to_face(face))
+  }
+
+  if free is some(local) {
+    proof shape.faces_enclose(local)
   }
 
   best else panic("local coordinates outside a cell are beyond one of its faces")

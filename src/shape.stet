@@ -1,6 +1,8 @@
 // The three kinds of cell in their local coordinates, and the weights that blend their corners.
 // Corners are in VTK's order, and each local coordinate runs from 0 to 1.
 
+part proofs/faces
+
 import vectors { Vec3, vec3 }
 
 pub type Point = Vec3<F64>
@@ -46,6 +48,9 @@ pub fn Shape.corners(self) -> [Point] {
 // The local coordinates `origin + first * a + second * b`, where a and b run from 0 to 1. On a
 // triangle, their sum is at most 1 too. `outward` points out of the cell.
 pub data Face { origin: Point, first: Point, second: Point, outward: Point, is_triangle: Bool }
+
+// Says whether local coordinates are on the cell's side of the face, and not on it.
+pub fn Face.has_behind(self, local: Point) -> Bool { local.dot(@outward) < @origin.dot(@outward) }
 
 const zero = vec3(0.0, 0.0, 0.0)
 const r_axis = vec3(1.0, 0.0, 0.0)
