@@ -115,6 +115,15 @@ spec fn has_corners(points: [Point], cell: Cell) -> Bool {
   every point in cell.corners() { 0 <= point < points.size }
 }
 
+spec fn is_usable(points: [Point], cell: Cell) -> Bool {
+  every point in cell.corners() { 0 <= point < points.size and is_in_range(points[point]) }
+}
+
+spec fn are_usable(options: Options) -> Bool {
+  options.max_iterations >= 1
+    and if options.tolerance is some(given) { min_tolerance <= given <= max_coordinate }
+}
+
 // Checks a mesh and indexes its cells, which are numbered from 0 in the order given.
 pub fn Mesh.new(
   take points: List<Point>,
@@ -123,6 +132,14 @@ pub fn Mesh.new(
 ) -> Mesh fails MeshError {
   claim never panics except ["deep recursion"]
   claim terminates
+  claim succeeds
+    == (are_usable(options) and every cell in old cells { is_usable(old points, cell) })
+  claim if succeeds {
+    identical(result.points, old points)
+      and result.cells == old cells
+      and result.max_iterations == options.max_iterations
+      and if options.tolerance is some(given) { result.tolerance == given }
+  }
 
   largest = largest_coordinate(points, cells)
   tolerance = options.tolerance else max(default_tolerance_share * largest, min_tolerance)
@@ -231,9 +248,7 @@ pub proof fn blend_interpolates(
 // Checks every corner of every cell on the way. A point that no cell uses is never looked at.
 fn largest_coordinate(points: [Point], cells: [Cell]) -> F64 fails MeshError {
   claim if succeeds { 0.0 <= result <= max_coordinate }
-  claim if succeeds {
-    every cell in cells { has_corners(points, cell) }
-  }
+  claim succeeds == every cell in cells { is_usable(points, cell) }
 
   var largest = 0.0
   for number, cell in cells {
