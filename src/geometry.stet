@@ -4,9 +4,14 @@
 // only says so once a plane separates the point from each of its pieces. A piece that neither
 // reaches the point nor is separated from it is halved, and each half is tried again.
 
+part proofs/box
+
+import vectors { Axis }
 import ./bounds { Bounds }
 import ./cell { Cell, shape_of }
-import ./interpolation { weighted_point }
+import ./interpolation {
+  along, fits, have_moderate_sizes, is_clear, max_size, min_size, offsets, point_at, weighted_point,
+}
 import ./patch { Patch }
 import ./shape { Cut, Point, Shape, max_corners }
 
@@ -42,10 +47,33 @@ pub fn Geometry.of(cell: Cell, points: [Point]) -> Geometry {
 
 // Returns a box around every position that's within `tolerance` of the cell.
 pub fn Geometry.bounds(self, tolerance: F64) -> Bounds {
+  claim every position: Point {
+    result.has(position) or is_clear(@shape, @used_corners(), position, tolerance)
+  }
+
   var bounds = Bounds.empty()
-  for corner in @corners[..@shape.corner_count] { bounds = bounds.union(Bounds.at(corner)) }
+  for at, corner in @corners[..@shape.corner_count] {
+    invariant if are_moderate(@used_corners()) {
+      if at == 0 {
+        identical(bounds, Bounds.empty())
+      } else {
+        is_box_around(bounds, @corners[..at])
+      }
+    }
+
+    bounds = bounds.union(Bounds.at(corner))
+  }
+
+  prove every position: Point {
+    bounds.padded(tolerance).has(position) or is_clear(@shape, @used_corners(), position, tolerance)
+  } by {
+    padding_is_enough(@shape, @used_corners(), bounds, position, tolerance)
+  }
+
   bounds.padded(tolerance)
 }
+
+pub spec fn Geometry.used_corners(self) -> [Point] { @corners[..@shape.corner_count] }
 
 // Returns the position that the weights at `local` blend the corners to.
 pub fn Geometry.position_at(self, local: Point) -> Point {

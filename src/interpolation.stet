@@ -1,6 +1,8 @@
 // What a cell is, for claims to use: all that lies between its corners, along one axis at a time.
 // None of this runs, and it doesn't use the weights that it's there to judge.
 
+part proofs/ranges
+
 import vectors { Axis, vec3 }
 import ./shape { Point, Shape }
 
@@ -20,6 +22,46 @@ pub spec fn interpolate(shape: Shape, v: [F64], local: Point) -> F64 {
     :brick =>
       between(on_square(v[0], v[1], v[2], v[3], r, s), on_square(v[4], v[5], v[6], v[7], r, s), t)
   }
+}
+
+// Returns the point of a cell at `local`.
+pub spec fn point_at(shape: Shape, corners: [Point], local: Point) -> Point {
+  require corners.size >= shape.corner_count
+
+  vec3(
+    interpolate(shape, along(0, corners), local),
+    interpolate(shape, along(1, corners), local),
+    interpolate(shape, along(2, corners), local),
+  )
+}
+
+// Every point of the cell is over 0.9 of the tolerance from the position. This is what it takes to
+// call the position outside. It says nothing at sizes that the prover can't follow.
+pub spec fn is_clear(shape: Shape, corners: [Point], position: Point, tolerance: F64) -> Bool {
+  require corners.size >= shape.corner_count
+
+  if have_moderate_sizes(corners, position, tolerance) {
+    every local: Point {
+      if shape.contains(local) {
+        point_at(shape, offsets(corners, position), local).length() > 0.9 * tolerance
+      }
+    }
+  }
+}
+
+pub spec fn have_moderate_sizes(corners: [Point], position: Point, tolerance: F64) -> Bool {
+  min_size <= tolerance <= max_size
+    and fits(position, max_size)
+    and every corner in corners { fits(corner, max_size) }
+}
+
+pub spec fn fits(point: Point, size: F64) -> Bool {
+  point.x.abs() <= size and point.y.abs() <= size and point.z.abs() <= size
+}
+
+// Measuring from the position first keeps a cell's distance from the origin out of the rounding.
+pub spec fn offsets(corners: [Point], position: Point) -> [Point] {
+  corners.map(corner => corner - position)
 }
 
 // Returns one coordinate of each point.
