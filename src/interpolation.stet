@@ -1,7 +1,7 @@
 // What a cell is, for claims to use: all that lies between its corners, along one axis at a time.
 // None of this runs, and it doesn't use the weights that it's there to judge.
 
-part proofs/ranges
+part proofs/plane, proofs/ranges
 
 import vectors { Axis, vec3 }
 import ./shape { Point, Shape }
@@ -62,6 +62,13 @@ pub spec fn fits(point: Point, size: F64) -> Bool {
 // Measuring from the position first keeps a cell's distance from the origin out of the rounding.
 pub spec fn offsets(corners: [Point], position: Point) -> [Point] {
   corners.map(corner => corner - position)
+}
+
+// It's no longer than 1, apart from rounding. A shorter one only understates a distance.
+pub spec fn is_unit(direction: Point) -> Bool { direction.length_squared() <= 1.0 + 1e-14 }
+
+pub spec fn is_behind(point: Point, unit: Point, distance: F64) -> Bool {
+  -point.dot(unit) >= distance
 }
 
 // Returns one coordinate of each point.

@@ -1,5 +1,6 @@
 // A cell in space, and Newton's method on its mapping from local coordinates.
 
+import ./interpolation { fits, is_behind, is_unit, max_size }
 import ./linear { Linear }
 import ./shape { Point, Shape, max_corners }
 
@@ -25,10 +26,13 @@ pub fn Patch.descend(self, start: Point, reach: F64, max_iterations: Int) -> Des
 
   claim 1 <= result.iterations <= max_iterations
   claim if @shape.contains(start) { @shape.contains(result.local) }
+  claim @has_clearance(result.clearance)
 
   mapping = @mapping()
   var here = mapping.linear_at(start), clearance = 0.0, iterations = 0
   while iterations < max_iterations {
+    invariant @has_clearance(clearance)
+
     iterations += 1
     step = here.step(@shape)
     clearance = max(clearance, @clearance_along(step.gap))
@@ -44,24 +48,71 @@ pub fn Patch.descend(self, start: Point, reach: F64, max_iterations: Int) -> Des
 
 // Returns how far any corner is from the query point along any axis.
 pub fn Patch.largest_offset(self) -> F64 {
+  claim if @is_moderate() {
+    0.0 <= result <= max_offset and every corner in @used_corners() { fits(corner, result) }
+  }
+
   var largest = Point.zero()
-  for corner in @corners[..@shape.corner_count] { largest = largest.max(corner.abs()) }
+  for at, corner in @corners[..@shape.corner_count] {
+    invariant if @is_moderate() {
+      is_above(largest, Point.zero())
+        and fits(largest, max_offset)
+        and every earlier in @corners[..at] { is_above(largest, earlier) }
+    }
+
+    largest = largest.max(corner.abs())
+  }
+
   largest.max_abs_component()
 }
 
 // Returns how far the whole patch is behind the query point, looking along `direction`. However
 // warped a patch is, it lies within the convex hull of its corners, so only they need testing.
 fn Patch.clearance_along(self, direction: Point) -> F64 {
-  length = direction.length()
-  if not length > 0.0 { return 0.0 }
+  claim @has_clearance(result)
 
+  // A direction of zero gives NaN, and one so short that its square underflows gives too long a
+  // one.
+  unit = direction * (1.0 / direction.length())
+  if not unit.length_squared() <= 1.0 + 1e-14 { return 0.0 }
+
+  proof interpolation.unit_fits(unit)
   var least = F64.infinity()
-  for corner in @corners[..@shape.corner_count] {
-    behind = -corner.dot(direction)
+  for at, corner in @corners[..@shape.corner_count] {
+    invariant if @is_moderate() {
+      is_unit(unit)
+        and least == least
+        and every earlier in @corners[..at] { is_behind(earlier, unit, least) }
+    }
+
+    behind = -corner.dot(unit)
+    prove if @is_moderate() { behind.abs() <= 1e26 }
     if behind < least { least = behind }
   }
 
-  least / length
+  least
+}
+
+spec fn is_above(size: Point, point: Point) -> Bool {
+  point.x.abs() <= size.x and point.y.abs() <= size.y and point.z.abs() <= size.z
+}
+
+pub spec fn Patch.used_corners(self) -> [Point] { @corners[..@shape.corner_count] }
+
+// A corner and a position of moderate size are at most this far apart along any axis.
+pub const max_offset = 2.0 * max_size
+
+pub spec fn Patch.is_moderate(self) -> Bool {
+  every corner in @used_corners() { fits(corner, max_offset) }
+}
+
+// Some plane is this far from the query point, and has all the corners on its other side.
+pub spec fn Patch.has_clearance(self, clearance: F64) -> Bool {
+  if @is_moderate() and clearance > 0.0 {
+    any unit: Point {
+      is_unit(unit) and every corner in @used_corners() { is_behind(corner, unit, clearance) }
+    }
+  }
 }
 
 // A patch's mapping as a polynomial in the local coordinates r, s and t. Each field is the

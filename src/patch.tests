@@ -40,3 +40,8 @@ test "no point of a patch is nearer than its clearance" (shape: Shape, seed: u32
     expect distance >= descent.clearance - 1e-14
   }
 }
+
+test "a direction whose square underflows doesn't overstate the clearance" {
+  patch = seen_from(vec3(-1.0, 0.5, 0.5), :brick, Shape.brick.corners())
+  expect patch.clearance_along(vec3(-each(0.0, 2.7e-162, 1e-170, 1e-3), 0.0, 0.0)) <= 1.0
+}
