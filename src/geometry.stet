@@ -10,7 +10,8 @@ import vectors { Axis }
 import ./bounds { Bounds }
 import ./cell { Cell, shape_of }
 import ./interpolation {
-  along, fits, have_moderate_sizes, is_clear, max_size, min_size, offsets, point_at, weighted_point,
+  along, are_halves, are_separate_edges, fits, have_moderate_sizes, is_clear, max_size, min_size,
+  offsets, point_at, weighted_point,
 }
 import ./patch { Patch }
 import ./shape { Cut, Point, Shape, max_corners }
@@ -187,8 +188,14 @@ fn longest_edge(corners: [Point], cut: Cut) -> F64 {
 
 // Leaves one half's corners in place, and returns the other's.
 fn split_corners(edit corners: [Point; max_corners], cut: Cut) -> [Point; max_corners] {
+  proved require are_separate_edges(cut, max_corners)
+
+  claim are_halves(corners, result, old corners, cut)
+
   var other = corners
-  for (from, to) in cut {
+  for at, (from, to) in cut {
+    invariant are_halves(corners, other, old corners, cut[..at])
+
     middle = (corners[from] + corners[to]) * 0.5
     corners[to] = middle
     other[from] = middle

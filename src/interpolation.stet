@@ -1,7 +1,7 @@
 // What a cell is, for claims to use: all that lies between its corners, along one axis at a time.
 // None of this runs, and it doesn't use the weights that it's there to judge.
 
-part proofs/plane, proofs/ranges
+part proofs/halving, proofs/plane, proofs/ranges
 
 import vectors { Axis, vec3 }
 import ./shape { Point, Shape }
@@ -69,6 +69,34 @@ pub spec fn is_unit(direction: Point) -> Bool { direction.length_squared() <= 1.
 
 pub spec fn is_behind(point: Point, unit: Point, distance: F64) -> Bool {
   -point.dot(unit) >= distance
+}
+
+// No two of the edges share a corner, and their corners are all numbered under `count`.
+pub spec fn are_separate_edges(cut: [(Int, Int)], count: Int) -> Bool {
+  every at, (from, to) in cut {
+    0 <= from < count
+      and 0 <= to < count
+      and from != to
+      and every (other_from, other_to) in cut[..at] {
+        from != other_from and from != other_to and to != other_from and to != other_to
+      }
+  }
+}
+
+// Each edge of the cut gives its start to the first half, its end to the second, and its middle to
+// both. They share any other corner.
+pub spec fn are_halves(first: [Point], second: [Point], whole: [Point], cut: [(Int, Int)]) -> Bool {
+  first.size == second.size == whole.size
+    and (every (from, to) in cut {
+      0 <= from < whole.size
+        and 0 <= to < whole.size
+        and identical(first[to], (whole[from] + whole[to]) * 0.5)
+        and identical(second[from], (whole[from] + whole[to]) * 0.5)
+    })
+    and every corner in 0..whole.size {
+      (identical(first[corner], whole[corner]) or any (_, to) in cut { to == corner })
+        and (identical(second[corner], whole[corner]) or any (from, _) in cut { from == corner })
+    }
 }
 
 // Returns one coordinate of each point.
