@@ -14,6 +14,7 @@
 
 ## Other rules
 - A position between 0.9 and 1 tolerance from a curved cell may be either accepted or outside, since deciding at exactly the tolerance could take any amount of work. A nearer one is never outside.
+- Rounding widens that band, by up to about 2e-13 of the cell's size beside a twisted face. A position there that's beyond the tolerance fails to converge. At the default tolerance, that takes a cell that's about half as large as the mesh's largest coordinate, or more.
 - Of equally near candidates, the lowest-numbered is returned. Distances count as equal if they differ only by rounding, and by no more than the tolerance. From so far off that rounding hides the tolerance, any of them may be.
 - A point that no cell uses isn't checked, and doesn't affect the default tolerance.
 - A tolerance has to be from 1e-150 to 1e50, and `max_iterations` at least 1.

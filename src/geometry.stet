@@ -4,16 +4,16 @@
 // only says so once a plane separates the point from each of its pieces. A piece that neither
 // reaches the point nor is separated from it is halved, and each half is tried again.
 
-part proofs/box
+part proofs/box, proofs/pieces
 
 import vectors { Axis }
 import ./bounds { Bounds }
 import ./cell { Cell, shape_of }
 import ./interpolation {
-  along, are_halves, are_separate_edges, fits, have_moderate_sizes, is_clear, max_size, min_size,
-  offsets, point_at, weighted_point,
+  along, are_halves, are_separate_edges, is_behind, is_scale, is_unit, fits, have_moderate_sizes,
+  is_clear, max_size, min_size, offsets, point_at, weighted_point,
 }
-import ./patch { Patch }
+import ./patch { Patch, max_offset }
 import ./shape { Cut, Point, Shape, max_corners }
 
 // A cell's corners in space. Those past the shape's count are unused.
@@ -23,10 +23,12 @@ pub type Verdict = accepts(Point) | outside | not_converged
 
 // A point at just the tolerance from a curved face could take any amount of work to decide. So
 // where Newton's method doesn't reach it, a point this share of the tolerance away may be outside.
-const sure_share = 0.9
+// It's a little over the 0.9 that's promised, to leave room for rounding.
+const sure_share = 0.901
 
-// What rounding may have added to a clearance, as a share of the largest offset to a corner.
-const rounding_share = 32.0 * F64.epsilon()
+// What rounding may add to a piece's clearance, or move its halves by, as a share of its largest
+// offset. This is the worst case that the proof allows for, and real errors are far smaller.
+const rounding_share = 100.0 * F64.epsilon()
 
 // Newton's method seldom needs half as many, so after these it's quicker to halve the piece.
 const iterations_per_piece = 16
@@ -106,12 +108,24 @@ pub fn Geometry.verdict(self, position: Point, tolerance: F64, max_iterations: I
     @shape.contains(local) and @distance_at(local, position) <= tolerance
   }
 
+  claim if result is :outside { is_clear(@shape, @used_corners(), position, tolerance) }
+
+  spec is_near = not is_clear(@shape, @used_corners(), position, tolerance)
+
   var piece = Piece.whole(@seen_from(position)), waiting = List<Piece>()
   var iterations_left = max_iterations
-  rounding = rounding_share * piece.patch.largest_offset()
+  proof whole_is_near(self, piece, position, tolerance)
   while iterations_left > 0 {
+    // If the cell comes near the position, so does a piece that hasn't been ruled out.
+    invariant if is_near {
+      piece.is_sound()
+        and (every other in waiting { other.is_sound() })
+        and (piece.comes_near(tolerance) or any other in waiting { other.comes_near(tolerance) })
+    }
+
     decreases iterations_left
 
+    rounding = piece.rounding(tolerance)
     limit = min(iterations_left, iterations_per_piece)
     descent = piece.patch.descend(@shape.center(), tolerance + rounding, limit)
     iterations_left -= descent.iterations
@@ -121,9 +135,10 @@ pub fn Geometry.verdict(self, position: Point, tolerance: F64, max_iterations: I
     }
 
     if descent.clearance > sure_share * tolerance + rounding {
+      proof clearance_rules_out(piece, descent.clearance, tolerance)
       piece = waiting.pop() else return :outside
     } else {
-      waiting.push(piece.split_off())
+      waiting.push(piece.split_off(tolerance))
     }
   }
 
@@ -150,31 +165,54 @@ pub fn Geometry.nearest_local(self, position: Point, reach: F64, max_iterations:
 }
 
 fn Geometry.seen_from(self, position: Point) -> Patch {
+  claim result.shape == @shape
+    and identical(result.used_corners(), offsets(@used_corners(), position))
+
   var corners = [Point.zero(); max_corners]
   for corner in 0..@shape.corner_count { corners[corner] = @corners[corner] - position }
   Patch { shape: @shape, corners }
 }
 
-// Part of a cell. The corners of `in_cell` are the whole cell's local coordinates.
-type Piece { patch: Patch, in_cell: Geometry }
+// Part of a cell. The corners of `in_cell` are the whole cell's local coordinates. `drift` is how
+// far rounding may have moved the piece, in all the halvings that led to it.
+type Piece { patch: Patch, in_cell: Geometry, drift: F64 }
 
 fn Piece.whole(patch: Patch) -> Piece {
   var corners = [Point.zero(); max_corners]
   for corner, local in patch.shape.corners() { corners[corner] = local }
-  Piece { patch, in_cell: Geometry { shape: patch.shape, corners } }
+  Piece { patch, in_cell: Geometry { shape: patch.shape, corners }, drift: 0.0 }
+}
+
+// Returns what rounding may have added to the piece's clearance.
+fn Piece.rounding(self, tolerance: F64) -> F64 {
+  @drift + rounding_share * (@patch.largest_offset() + tolerance)
 }
 
 // Keeps one half of the piece, and returns the other. It cuts the longest edge, since cutting a
 // thin cell through its thickness would only double the pieces that are near the point.
-fn Piece.split_off(edit self) -> Piece {
+fn Piece.split_off(edit self, tolerance: F64) -> Piece {
+  claim if (old self).is_sound() and is_tolerance(tolerance) {
+    @is_sound()
+      and result.is_sound()
+      and if (old self).comes_near(tolerance) {
+        @comes_near(tolerance) or result.comes_near(tolerance)
+      }
+  }
+
   shape = @patch.shape
-  cut = shape.cuts().max_by(each_cut => longest_edge(@patch.corners, each_cut))
+  longest = shape.cuts().find_max_by(cut => longest_edge(@patch.corners, cut))
     else panic("every shape has a cut")
 
-  Piece {
+  cut = shape.cuts()[longest]
+  @drift = @rounding(tolerance)
+  other = Piece {
     patch: Patch { shape, corners: split_corners(edit @patch.corners, cut) },
     in_cell: Geometry { shape, corners: split_corners(edit @in_cell.corners, cut) },
+    drift: @drift,
   }
+
+  proof a_half_comes_near(old self, self, other, longest, tolerance)
+  other
 }
 
 fn longest_edge(corners: [Point], cut: Cut) -> F64 {

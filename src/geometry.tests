@@ -125,3 +125,15 @@ test "no corner of a twisted cell is nearer than its nearest point" (shape: Shap
     for corner in corners { expect distance <= (corner - position).length() + 1e-14 }
   }
 }
+
+// The allowance for rounding grows with each halving, and has to stay within what NOTES.md says.
+test "a point 2e-13 of a cell's size beyond the tolerance is outside" (seed: u32) {
+  var rng = random.new(seed)
+  for thickness in [1.0, 1e-3, 1e-7] {
+    cell = cell_of(:brick, Shape.brick.corners().map(corner => saddle(corner, thickness)))
+    (x, y) = (rng.float(), rng.float())
+    normal = tilt(vec3(-0.5 * y, -0.5 * x, 1.0)).normalize_or_zero()
+    position = saddle(vec3(x, y, 1.0), thickness) + normal * (tolerance + 2e-13)
+    expect cell.verdict(position, tolerance, plenty) == :outside
+  }
+}
