@@ -8,7 +8,7 @@ part search
 import ./src/box_tree { BoxTree }
 import ./src/cell as cell_list { shape_of }
 import ./src/geometry { Geometry, Verdict }
-import ./src/interpolation { are_within, interpolate, weighted_point, weighted_sum }
+import ./src/interpolation { are_within, interpolate, is_clear, weighted_point, weighted_sum }
 import ./src/shape
 
 // This is std's `vectors.Vec3<F64>`, so make one with `vectors.vec3(x, y, z)`.
@@ -164,6 +164,7 @@ pub fn Mesh.locate(self, position: Point, hint: Int? = none) -> Outcome fails Ba
   claim terminates
   claim fails == not is_in_range(position)
   claim if succeeds { @is_right(result, position) }
+  claim if succeeds { @is_true_to_cells(result, position) }
 
   if not is_in_range(position) { fail BadPosition { position } }
   @outcome(@scan_from(hint, position), position)
@@ -184,6 +185,10 @@ pub fn Mesh.locate_all(self, positions: [Point], hint: Int? = none) -> List<Outc
   claim if succeeds {
     result.size == positions.size
       and every at, position in positions { @is_right(result[at], position) }
+  }
+
+  claim if succeeds {
+    every at, position in positions { @is_true_to_cells(result[at], position) }
   }
 
   var outcomes = List<Outcome>(), last_cell = hint

@@ -11,12 +11,18 @@ type Scan = accepted(cell: Int, local: Point) | undecided(List<Int>)
 // Tries the candidates numbered under `limit` in rising order, until one accepts the position.
 fn Mesh.scan(self, position: Point, limit: Int) -> Scan {
   claim @is_right_scan(result, position, limit)
+  claim @is_true_scan(result, position, limit)
 
+  proof @boxes_hold_cells(position)
   var undecided = List<Int>()
   candidates = @tree.holding(position, limit)
   for at, cell in candidates {
     invariant every earlier in candidates[..at] {
       @verdict(earlier, position) is :outside or undecided.has(earlier)
+    }
+
+    invariant every earlier in candidates[..at] {
+      @is_clear_of(earlier, position) or undecided.has(earlier)
     }
 
     match @verdict(cell, position) {
@@ -33,6 +39,7 @@ fn Mesh.scan(self, position: Point, limit: Int) -> Scan {
 // scan can skip every part of the tree that has none.
 fn Mesh.scan_from(self, hint: Int?, position: Point) -> Scan {
   claim @is_right_scan(result, position, @cells.size)
+  claim @is_true_scan(result, position, @cells.size)
   claim if @scan(position, @cells.size) returns unhinted { identical(result, unhinted) }
 
   if hint is some(cell)
@@ -53,6 +60,7 @@ fn Mesh.box_has(self, cell: Int, position: Point) -> Bool {
 
 fn Mesh.outcome(self, scan: Scan, position: Point) -> Outcome {
   claim if @is_right_scan(scan, position, @cells.size) { @is_right(result, position) }
+  claim if @is_true_scan(scan, position, @cells.size) { @is_true_to_cells(result, position) }
 
   match scan {
     :accepted(cell, local) => :inside(@location(cell, local, position))
@@ -128,6 +136,9 @@ fn Mesh.geometry(self, cell: Int) -> Geometry {
 }
 
 fn Mesh.verdict(self, cell: Int, position: Point) -> Verdict {
+  claim if result is :outside { 0 <= cell < @cells.size and @is_clear_of(cell, position) }
+
+  prove if 0 <= cell < @cells.size { identical(@geometry(cell).used_corners(), @corners_of(cell)) }
   @geometry(cell).verdict(position, @tolerance, @max_iterations)
 }
 
@@ -160,6 +171,50 @@ spec fn Mesh.is_right(self, outcome: Outcome, position: Point) -> Bool {
           @may_prefer(candidate, @nearest_in(cell, position, F64.infinity()))
         }
       }
+  }
+}
+
+// The same promises in terms of the cells' own points, whatever the boxes and the verdicts say. A
+// cell that comes near the position is only passed over if it's reported as unconverged, or if
+// another accepts the position.
+spec fn Mesh.is_true_to_cells(self, outcome: Outcome, position: Point) -> Bool {
+  match outcome {
+    :inside(found) => @are_clear_or_unconverged(position, found.cell)
+    :outside(_) => every cell in 0..@cells.size { @is_clear_of(cell, position) }
+    :not_converged(_) => true
+  }
+}
+
+// Every point of the cell is over 0.9 of the tolerance from the position.
+spec fn Mesh.is_clear_of(self, cell: Int, position: Point) -> Bool {
+  opaque
+
+  require 0 <= cell < @cells.size
+
+  is_clear(shape_of(@cells[cell]), @corners_of(cell), position, @tolerance)
+}
+
+spec fn Mesh.is_true_scan(self, scan: Scan, position: Point, limit: Int) -> Bool {
+  match scan {
+    :accepted(cell, _) => @are_clear_or_unconverged(position, cell)
+    :undecided(cells) => every cell in 0..min(limit, @cells.size) {
+      @is_clear_of(cell, position) or cells.has(cell)
+    }
+  }
+}
+
+spec fn Mesh.are_clear_or_unconverged(self, position: Point, limit: Int) -> Bool {
+  every cell in 0..min(limit, @cells.size) {
+    @is_clear_of(cell, position) or @fails_to_converge(cell, position)
+  }
+}
+
+proof fn Mesh.boxes_hold_cells(self, position: Point) {
+  claim every cell in 0..@cells.size {
+    @tree.has(cell, position) or @is_clear_of(cell, position)
+  } by {
+    prove identical(@geometry(cell).used_corners(), @corners_of(cell))
+    prove @geometry(cell).bounds(@tolerance).has(position) or @is_clear_of(cell, position)
   }
 }
 
