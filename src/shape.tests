@@ -21,3 +21,13 @@ test "a wedge is half of a brick" {
   expect Shape.brick.contains(local) and not Shape.wedge.contains(local)
   expect Shape.wedge.confine(local) == vec3(0.75, 0.25, 0.5)
 }
+
+// The claims say what a cell is by way of `contains`, so they wouldn't notice if it left some out.
+test "a cell contains just the local coordinates between its corners" {
+  (r, s, t) = (each(-1..10), each(-1..10), each(-1..10))
+  local = vec3(F64(r), F64(s), F64(t)) / 8.0
+  is_in_cube = min(r, min(s, t)) >= 0 and max(r, max(s, t)) <= 8
+  expect Shape.brick.contains(local) == is_in_cube
+  expect Shape.wedge.contains(local) == (is_in_cube and r + s <= 8)
+  expect Shape.quad.contains(local) == (is_in_cube and t == 0)
+}
