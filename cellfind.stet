@@ -214,8 +214,6 @@ pub fn Mesh.blend(self, location: Location, values: [F64]) -> F64 {
 
   var total = 0.0
   for corner, point in @cells[location.cell].corners() {
-    invariant identical(total, weighted_sum(location.weights, at_corners, corner))
-
     total += location.weights[corner] * values[point]
   }
 

@@ -21,10 +21,6 @@ fn Mesh.scan(self, position: Point, limit: Int) -> Scan {
       @verdict(earlier, position) is :outside or undecided.has(earlier)
     }
 
-    invariant every earlier in candidates[..at] {
-      @is_clear_of(earlier, position) or undecided.has(earlier)
-    }
-
     match @verdict(cell, position) {
       :accepts(local) => return :accepted(cell, local)
       :not_converged => undecided.push(cell)
@@ -80,7 +76,6 @@ fn Mesh.nearest(self, position: Point) -> Location? {
   var candidates = List<Location>(), least = F64.infinity()
   var walk = @tree.nearest_first(position)
   while walk.next_within(least) is some(cell) {
-    invariant walk.box_count() == @cells.size
     invariant if candidates.is_empty() {
       least == F64.infinity() and walk.is_over() == @cells.is_empty()
     }

@@ -103,7 +103,6 @@ pub fn Walk.next_within(edit self, reach: F64) -> Int? {
   claim if reach == F64.infinity() and not (old self).is_over() { result is not none }
 
   while @queue.pop(is_nearer) is some(node) and is_within(node.distance, reach) {
-    invariant every waiting in @queue.items() { @tree.has_node(waiting.level, waiting.at) }
     invariant @work_left() <= (old self).work_left()
     invariant if reach == F64.infinity() and not (old self).is_over() { not @is_over() }
     decreases @work_left()
@@ -133,7 +132,6 @@ fn queue_children(
   level = parent.level - 1
   first = parent.at * fanout
   for at in first..min(first + fanout, tree.levels[level].size) {
-    invariant every node in queue.items() { tree.has_node(node.level, node.at) }
     invariant work_in(queue.items())
       <= work_in((old queue).items()) + (at - first) * most_nodes_from(level)
     invariant if reach == F64.infinity() and at > first { queue.size > 0 }

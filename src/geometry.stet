@@ -231,9 +231,7 @@ fn split_corners(edit corners: [Point; max_corners], cut: Cut) -> [Point; max_co
   claim are_halves(corners, result, old corners, cut)
 
   var other = corners
-  for at, (from, to) in cut {
-    invariant are_halves(corners, other, old corners, cut[..at])
-
+  for (from, to) in cut {
     middle = (corners[from] + corners[to]) * 0.5
     corners[to] = middle
     other[from] = middle

@@ -24,10 +24,7 @@ pub fn Linear.step(self, shape: Shape) -> Step {
 
   // The nearest point is on a face that the free step crosses, or on any face of a flat cell.
   var best: Step? = none
-  for at, face in shape.faces() {
-    invariant best is not none
-      or every earlier in shape.faces()[..at] { free is some(local) and earlier.has_behind(local) }
-
+  for face in shape.faces() {
     if free is some(local) and face.has_behind(local) { continue }
     best = nearer(best, @step_to_face(face))
   }

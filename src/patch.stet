@@ -31,8 +31,6 @@ pub fn Patch.descend(self, start: Point, reach: F64, max_iterations: Int) -> Des
   mapping = @mapping()
   var here = mapping.linear_at(start), clearance = 0.0, iterations = 0
   while iterations < max_iterations {
-    invariant @has_clearance(clearance)
-
     iterations += 1
     step = here.step(@shape)
     clearance = max(clearance, @clearance_along(step.gap))

@@ -53,7 +53,6 @@ proof fn is_near_on_each_axis(
 
   claim point.length() > 0.9 * tolerance or fits(point, 0.95 * tolerance)
 
-  prove every offset in offsets(corners, position) { fits(offset, 2.1 * max_size) }
   interpolation.point_fits(shape, offsets(corners, position), local, 2.1 * max_size)
   interpolation.length_bounds_coordinates(point, 0.9 * tolerance)
   prove 1.001 * (0.9 * tolerance) <= 0.95 * tolerance
@@ -81,7 +80,7 @@ proof fn is_near_range(
 
   gaps = along(axis, offsets(corners, position))
   prove low.abs() <= max_size and high.abs() <= max_size and at.abs() <= max_size
-  prove interpolation.interpolate(shape, gaps, local).abs() <= 0.95 * tolerance by { cases axis }
+  prove interpolation.interpolate(shape, gaps, local).abs() <= 0.95 * tolerance
   prove every corner in 0..gaps.size { low - at <= gaps[corner] <= high - at } by {
     gap_is_in_range(box, corners[corner], position, axis)
   }

@@ -15,6 +15,8 @@ proof fn wedge_faces_enclose(local: Point) {
   claim if every face in wedge_faces { face.has_behind(local) } { Shape.wedge.contains(local) }
 
   if not every face in wedge_faces { face.has_behind(local) } { return }
+
+  // Each face bounds the coordinate that its outward direction picks.
   prove local.dot(-r_axis) < 0.0 by { prove wedge_faces[0].has_behind(local) }
   prove local.dot(-s_axis) < 0.0 by { prove wedge_faces[1].has_behind(local) }
   prove local.dot(r_axis + s_axis) < 1.0 by { prove wedge_faces[2].has_behind(local) }
@@ -28,6 +30,8 @@ proof fn brick_faces_enclose(local: Point) {
   claim if every face in brick_faces { face.has_behind(local) } { Shape.brick.contains(local) }
 
   if not every face in brick_faces { face.has_behind(local) } { return }
+
+  // Each face bounds the coordinate that its outward direction picks.
   prove local.dot(-r_axis) < 0.0 by { prove brick_faces[0].has_behind(local) }
   prove local.dot(r_axis) < 1.0 by { prove brick_faces[1].has_behind(local) }
   prove local.dot(-s_axis) < 0.0 by { prove brick_faces[2].has_behind(local) }

@@ -163,36 +163,10 @@ proof fn cut_gives_half(
   prove every (from, to) in edges {
     identical(half[from], start(v[from], v[to], is_first))
       and identical(half[to], end(v[from], v[to], is_first))
-  } by {
-    cases shape
-    cases cut
-    cases axis
   }
 
   prove every corner in 0..v.size {
     identical(half[corner], v[corner]) or any (from, to) in edges { corner == from or corner == to }
-  }
-
-  table_gives_half(shape, cut, v, half, is_first)
-}
-
-proof fn table_gives_half(shape: Shape, cut: Int, v: [F64], half: [F64], is_first: Bool) {
-  require 0 <= cut < shape.cuts().size, v.size == half.size == shape.corner_count
-  require every (from, to) in shape.cuts()[cut] {
-    0 <= from < v.size
-      and 0 <= to < v.size
-      and identical(half[from], start(v[from], v[to], is_first))
-      and identical(half[to], end(v[from], v[to], is_first))
-  }
-
-  require every corner in 0..v.size {
-    identical(half[corner], v[corner])
-      or any (from, to) in shape.cuts()[cut] { corner == from or corner == to }
-  }
-
-  claim identical(half, half_of(shape, cut, v, is_first)) by {
-    cases shape
-    cases cut
   }
 }
 
@@ -444,15 +418,27 @@ proof fn line_is_steady(a: F64, b: F64, c: F64, d: F64, t: F64, error: F64, scal
 
   claim is_within(between(a, b, t), between(c, d, t), error + 1.5e-15 * scale)
 
-  prove c.abs() <= 1e27 and d.abs() <= 1e27
-
   wider = error + 2e-16 * scale
-  prove a - wider <= c <= a + wider
-  prove b - wider <= d <= b + wider
+  is_bracketed(a, c, error, scale)
+  is_bracketed(b, d, error, scale)
   between_rises(a - wider, b - wider, c, d, t)
   between_rises(c, d, a + wider, b + wider, t)
   line_shifts(a, b, t, wider, scale)
   is_squeezed(between(a, b, t), between(c, d, t), error, scale)
+}
+
+proof fn is_bracketed(a: F64, b: F64, error: F64, scale: F64) {
+  spec wider = error + 2e-16 * scale
+
+  require is_scale(scale),
+    0.0 <= error <= 1e-14 * scale,
+    a.abs() <= 1.006 * scale,
+    is_within(a, b, error)
+
+  claim 0.0 <= wider <= 2e-14 * scale
+  claim are_rising(a - wider, b, 1e27) and are_rising(b, a + wider, 1e27)
+
+  prove b.abs() <= 1e27
 }
 
 proof fn line_shifts(a: F64, b: F64, t: F64, shift: F64, scale: F64) {

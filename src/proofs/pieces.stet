@@ -65,7 +65,6 @@ proof fn is_its_own_target(point: Point, drift: F64, tolerance: F64) {
   claim fits(point - point, 0.572 * drift) and is_short(point, tolerance)
 
   prove 0.95 * tolerance <= tolerance
-  prove point.x - point.x == 0.0 and point.y - point.y == 0.0 and point.z - point.z == 0.0
 }
 
 proof fn scale_bounds(piece: Piece, tolerance: F64) {
@@ -131,14 +130,8 @@ proof fn halves_are_moderate(whole: Patch, first: Patch, second: Patch, cut: Int
 
   edges = whole.shape.cuts()[cut]
   prove every (from, to) in edges {
-    0 <= from < whole.shape.corner_count and 0 <= to < whole.shape.corner_count
-  }
-
-  prove every (from, to) in edges {
     fits((whole.corners[from] + whole.corners[to]) * 0.5, max_offset)
   } by {
-    prove fits(whole.used_corners()[from], max_offset)
-      and fits(whole.used_corners()[to], max_offset)
     middle_fits(whole.corners[from], whole.corners[to])
   }
 }

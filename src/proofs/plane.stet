@@ -180,11 +180,6 @@ proof fn triangle_is_bounded(a: F64, b: F64, c: F64, r: F64, s: F64, scale: F64)
   require a.abs() <= scale, b.abs() <= scale, c.abs() <= scale
 
   claim on_triangle(a, b, c, r, s).abs() <= 1.005 * scale
-
-  triangle_rises([-scale, -scale, -scale], [a, b, c], r, s)
-  triangle_rises([a, b, c], [scale, scale, scale], r, s)
-  prove on_triangle(-scale, -scale, -scale, r, s) >= -(1.005 * scale)
-  prove on_triangle(scale, scale, scale, r, s) <= 1.005 * scale
 }
 
 proof fn triangle_stays_behind(
@@ -296,7 +291,6 @@ pub proof fn length_bounds_depth(point: Point, unit: Point, length: F64) {
   length_bounds_coordinates(point, length)
   scales_to_a_unit(point, length)
   units_overlap(point / length, unit)
-  scales_back(point, unit, length)
 }
 
 proof fn scales_to_a_unit(point: Point, length: F64) {
@@ -305,31 +299,10 @@ proof fn scales_to_a_unit(point: Point, length: F64) {
   claim fits(point / length, 1.01) and (point / length).length_squared() <= 1.00001
 }
 
-proof fn scales_back(point: Point, unit: Point, length: F64) {
-  require is_scale(length),
-    fits(point, 1.001 * length),
-    fits(unit, 1.001),
-    -(point / length).dot(unit) <= 1.00002
-
-  claim -point.dot(unit) <= 1.0001 * length
-}
-
 proof fn units_overlap(a: Point, b: Point) {
   require fits(a, 1.01), fits(b, 1.01), a.length_squared() <= 1.00001, is_unit(b)
 
   claim -a.dot(b) <= 1.00002
-
-  product_is_under_squares(a.x, b.x)
-  product_is_under_squares(a.y, b.y)
-  product_is_under_squares(a.z, b.z)
-}
-
-proof fn product_is_under_squares(a: F64, b: F64) {
-  require a.abs() <= 1.01, b.abs() <= 1.01
-
-  claim -2.0 * (a * b) <= a * a + b * b + 1e-13
-
-  prove (a + b) * (a + b) >= 0.0
 }
 
 // Nor is it farther than the root of 3 times its largest coordinate.
@@ -338,35 +311,7 @@ pub proof fn size_bounds_depth(point: Point, unit: Point, size: F64, scale: F64)
 
   claim -point.dot(unit) <= 1.735 * size + 1e-18 * scale
 
-  unit_fits(unit)
   unit_sum_is_small(unit)
-  product_is_bounded(point.x, unit.x, size)
-  product_is_bounded(point.y, unit.y, size)
-  product_is_bounded(point.z, unit.z, size)
-  sum_is_bounded(point.times(unit), unit.abs(), size, scale)
-}
-
-proof fn sum_is_bounded(terms: Point, shares: Point, size: F64, scale: F64) {
-  require is_scale(scale), 0.0 <= size <= 4.0 * scale, fits(terms, 1e27)
-  require 0.0 <= shares.x <= 1.001,
-    0.0 <= shares.y <= 1.001,
-    0.0 <= shares.z <= 1.001,
-    shares.x + shares.y + shares.z <= 1.733
-  require terms.x >= -size * shares.x, terms.y >= -size * shares.y, terms.z >= -size * shares.z
-
-  claim -(terms.x + terms.y + terms.z) <= 1.735 * size + 1e-18 * scale
-
-  prove terms.x + terms.y + terms.z >= -size * shares.x + -size * shares.y + -size * shares.z
-  prove size * (shares.x + shares.y + shares.z) <= size * 1.733
-  prove -size * shares.x + -size * shares.y + -size * shares.z >= -(1.735 * size + 1e-18 * scale)
-}
-
-proof fn product_is_bounded(value: F64, factor: F64, size: F64) {
-  require value.abs() <= size <= 1e26, factor.abs() <= 1.001
-
-  claim value * factor >= -size * factor.abs()
-
-  if factor < 0.0 { prove value * factor >= size * factor }
 }
 
 proof fn unit_sum_is_small(unit: Point) {
@@ -383,7 +328,4 @@ proof fn is_under_its_square(a: F64) {
   require a.abs() <= 1.001
 
   claim a.abs() <= 0.866 * (a * a) + 0.2888
-
-  product_is_under_squares(a, 0.5774)
-  product_is_under_squares(a, -0.5774)
 }

@@ -31,9 +31,6 @@ proof fn margin_is_small(value: F64, scale: F64) {
   require is_scale(scale), -scale - 1e-6 * (-scale).abs() <= value <= scale + 1e-6 * scale.abs()
 
   claim value.abs() <= 1.001 * scale
-
-  prove (-scale).abs() == scale and scale.abs() == scale
-  prove -1.001 * scale <= value <= 1.001 * scale
 }
 
 pub proof fn point_fits(shape: Shape, corners: [Point], local: Point, scale: F64) {
@@ -54,7 +51,6 @@ proof fn keeps_a_constant(shape: Shape, v: [F64], local: Point, c: F64) {
   claim c - 1e-6 * c.abs() <= interpolate(shape, v, local) <= c + 1e-6 * c.abs()
 
   constant_is_kept(shape, [c, c, c, c, c, c, c, c], local, c)
-  prove identical(interpolate(shape, v, local), interpolate(shape, [c, c, c, c, c, c, c, c], local))
 }
 
 proof fn constant_is_kept(shape: Shape, v: [F64], local: Point, c: F64) {
@@ -87,13 +83,6 @@ proof fn interpolation_rises(shape: Shape, v: [F64], w: [F64], local: Point) {
   square_rises(v[..4], w[..4], r, s)
   if shape is :quad { return }
   square_rises(v[4..8], w[4..8], r, s)
-  between_rises(
-    on_square(v[0], v[1], v[2], v[3], r, s),
-    on_square(v[4], v[5], v[6], v[7], r, s),
-    on_square(w[0], w[1], w[2], w[3], r, s),
-    on_square(w[4], w[5], w[6], w[7], r, s),
-    t,
-  )
 }
 
 spec fn are_rising(a: F64, b: F64, limit: F64) -> Bool { -limit <= a <= b <= limit }
@@ -154,6 +143,5 @@ proof fn square_bounds(x: F64, total: F64, length: F64) {
 
   claim x.abs() <= 1.001 * length
 
-  prove total <= 1.0001 * length * length
   prove if x.abs() > 1.001 * length { x.abs() * x.abs() >= (1.001 * length) * (1.001 * length) }
 }
