@@ -56,21 +56,34 @@ Pass them as in `cellfind.Options { tolerance: 1e-6 }`.
 - `max_iterations` is how many iterations of Newton's method a cell gets to accept or rule out a position. The default is 2,000, and most cells take under five.
 
 ## How it works
-A tree of bounding boxes narrows the candidates, and Newton's method inverts each one's mapping, with its steps kept within the cell. Stopping short of a point doesn't show that it's outside. So a cell is only ruled out once a plane separates the point from each of its pieces, and it's halved until that happens or a piece reaches the point. A cell that runs out of iterations first has failed to converge. That can happen beside a cell that's folded or sheared almost flat, or with a tolerance finer than rounding.
+A tree of bounding boxes narrows the candidates, and Newton's method inverts each one's mapping, with its steps kept within the cell. Stopping short of a point doesn't show that it's outside. So a cell is only ruled out once a plane separates the point from each of its pieces, and it's halved until that happens or a piece reaches the point. A cell that runs out of iterations first has failed to converge. That can happen beside a cell that's folded or sheared almost flat, or with a tolerance finer than rounding, which the search puts at up to 2e-13 of a cell's size.
 
 On one core, a million cells are indexed in half a second. A query in a twisted block then takes 2 to 7 µs, or about 30 µs outside it. In a curved boundary layer, whose cells are 100,000 times as wide as they're thick, it takes 70 to 170 µs. A good hint saves a tenth at most, since the lower-numbered candidates still have to be tried. test/large_mesh.stet measures these.
 
 ## What's proved
-These hold of every call that returns, with floating-point rounding taken into account.
-- Every location's local coordinates are within its cell. Its weights are never negative, and sum to one within 1e-14.
+These take floating-point rounding into account, and hold for as long as memory lasts.
+
+**For every mesh and position:**
+- `Mesh` fails only for a missing point, or a corner or an option that's out of range, and always for those. It keeps the points, cells and options that it's given.
+- `locate` and `locate_all` always end, never panic, and fail only for a position that's out of range. `Mesh` ends too, and could only panic by running out of stack as it sorts the boxes. `blend` only panics on arguments that don't fit the mesh.
+- Every location's local coordinates are within its cell. Its weights are never negative, and sum to one within 1e-14. Its distance is that from the position to the cell's corners blended by those weights.
 - The tree misses no cell whose bounding box has the position. If any of those cells accepts the position, it goes to the lowest-numbered one that does.
 - A hint never changes what `locate` returns, even where cells overlap or the hint names no cell.
-- The outcome is `:outside` only if all of those cells ruled the position out. If none accepted it and one failed to converge, it's `:not_converged`.
+- The outcome is `:outside` only if all of those cells ruled the position out. It has a candidate unless the mesh has no cells.
+- If none accepted the position and one failed to converge, it's `:not_converged`. No other unconverged cell found a point that's nearer than the candidate by more than the tolerance, and no lower-numbered one found a point as near.
+- `blend` returns the sum of each weight times the value at its corner.
+
+**For coordinates up to 1e24 and tolerances from 1e-24 to 1e24,** since the prover can't follow rounding much beyond those:
+- A position is `:outside` only if every point of every cell is over 0.9 of the tolerance from it, however warped or folded the cells are, and however few the iterations.
+- If it's `:inside`, every lower-numbered cell is either that far from it too, or failed to converge.
+- The weights are the usual shape functions of the local coordinates. Blending a field by them interpolates it there, within 2e-14 of its largest value at the cell's corners, if that's from 1e-24 to 1e24.
+
+A cell's points are those that src/interpolation.stet interpolates between its corners. That's done in floats too, so these say little of a tolerance that's under about 1e-14 of a cell's size. The lemmas are in src/proofs/.
 
 **Checked on every call:** a cell accepts a position only after blending its corners by the weights, and finding the result within the tolerance.
 
 **Only tested,** on warped, folded, collapsed and very thin cells:
-- A cell's bounding box has all of its points, and the cell accepts them. It never rules one out, even when it runs out of iterations.
-- The weights are the usual shape functions of the local coordinates, and blending by them is right.
-- An outside position's candidate is the nearest point of the mesh. That's tested on square and mildly warped cells. The search within a cell is local, so on a strongly twisted one it may miss a nearer point.
-- A search always ends, and doesn't panic.
+- Newton's method converges, so that a cell accepts its own points and rules out the others. The proofs would allow `:not_converged` for any position in a cell's box.
+- A point of a cell is never outside at sizes beyond those above, or with a tolerance finer than rounding.
+- An outside position's candidate is the nearest point of the mesh, in the lowest-numbered of equally near cells. That's tested on square and mildly warped cells. The search within a cell is local, so on a twisted one it can miss a nearer point or a tie, though it does no worse than the nearest corner.
+- The default tolerance is 1e-12 of the largest coordinate, and sorting a million boxes doesn't run out of stack.
