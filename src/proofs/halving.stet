@@ -438,7 +438,17 @@ proof fn is_bracketed(a: F64, b: F64, error: F64, scale: F64) {
   claim 0.0 <= wider <= 2e-14 * scale
   claim are_rising(a - wider, b, 1e27) and are_rising(b, a + wider, 1e27)
 
-  prove b.abs() <= 1e27
+  // Knowing which is the greater keeps the rounding of their difference small.
+  prove b.abs() <= 1.01 * scale
+  if b <= a {
+    prove a - b <= error
+    prove a - wider <= b
+    prove a <= a + wider
+  } else {
+    prove a - b >= -error
+    prove b <= a + wider
+    prove a - wider <= a
+  }
 }
 
 proof fn line_shifts(a: F64, b: F64, t: F64, shift: F64, scale: F64) {
