@@ -83,7 +83,7 @@ A cell's points are those that src/interpolation.stet interpolates between its c
 **Checked on every call:** a cell accepts a position only after blending its corners by the weights, and finding the result within the tolerance.
 
 **Only tested,** on warped, folded, collapsed and very thin cells:
-- Newton's method converges, so that a cell accepts its own points and rules out the others. The proofs would allow `:not_converged` for any position in a cell's box.
+- Newton's method converges, so that a cell accepts its own points and rules out the others. In cells that are folded by joining corners, a few points in a million need more than the default iterations. The proofs would allow `:not_converged` for any position in a cell's box.
 - A point of a cell is never outside at sizes beyond those above, or with a tolerance finer than rounding.
 - An outside position's candidate is the nearest point of the mesh, in the lowest-numbered of equally near cells. That's tested on square and mildly warped cells. The search within a cell is local, so on a twisted one it can miss a nearer point or a tie, though it does no worse than the nearest corner.
 - The default tolerance is 1e-12 of the largest coordinate, and sorting a million boxes doesn't run out of stack.

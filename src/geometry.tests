@@ -9,10 +9,15 @@ fn cell_of(shape: Shape, corners: [Point]) -> Geometry {
   Geometry { shape, corners: corner_array(corners) }
 }
 
-fn expect_own_points_accepted(edit rng: random.Rng, shape: Shape, corners: [Point]) {
+fn expect_own_points_accepted(
+  edit rng: random.Rng,
+  shape: Shape,
+  corners: [Point],
+  iterations: Int = plenty,
+) {
   for _ in 0..20 {
     position = plain_position(corners, random_local(edit rng, shape))
-    verdict = cell_of(shape, corners).verdict(position, tolerance, plenty)
+    verdict = cell_of(shape, corners).verdict(position, tolerance, iterations)
     expect verdict is :accepts(local)
       and (plain_position(corners, local) - position).length() <= tolerance + 1e-14
   }
@@ -36,14 +41,41 @@ test "a cell accepts all its points, even if it folds over itself" (shape: Shape
   }
 }
 
-test "a cell accepts all its points when corners coincide" (shape: Shape, seed: u32) {
+fn expect_collapsed_cells_accept(shape: Shape, seed: u32, iterations: Int) {
   var rng = random.new(seed)
   var corners = warped_corners(edit rng, shape, 0.2)
   for _ in 0..4 {
     (from, to) = (rng.below(corners.size), rng.below(corners.size))
     corners[to] = corners[from]
-    expect_own_points_accepted(edit rng, shape, corners)
+    expect_own_points_accepted(edit rng, shape, corners, iterations)
   }
+}
+
+// Joining corners can fold a cell, and then a few points in a million need over 2,000 iterations.
+test "a cell accepts all its points when corners coincide" (shape: Shape, seed: u32) {
+  expect_collapsed_cells_accept(shape, seed, 100 * plenty)
+}
+
+test "the default iterations nearly always do when corners coincide" {
+  shape = each(Shape.all)
+  for seed in 0..500 { expect_collapsed_cells_accept(shape, u32(seed), plenty) }
+}
+
+test "a point by a fold is unconverged until it's given more iterations, and never outside" {
+  low = vec3(0.08542566382176209, 0.18273950794191382, 0.8128672469554061)
+  high = vec3(-0.011182819875950224, 1.1877094759227247, 1.1611881884482087)
+  cell = cell_of(:wedge, [
+    vec3(-0.09592827785451324, -0.03398831735599308, 0.19768400842186307),
+    high,
+    vec3(-0.18025548809075903, 1.0297834032513213, 0.08445036114992535),
+    low,
+    low,
+    high,
+  ])
+
+  position = vec3(0.07737658351855672, 0.26642390661982596, 0.8418602650293322)
+  expect cell.verdict(position, tolerance, plenty) == :not_converged
+  expect cell.verdict(position, tolerance, 3000) is :accepts(_)
 }
 
 test "a sheet, a needle or a flat cell accepts all its points" (shape: Shape, seed: u32) {
