@@ -167,6 +167,14 @@ test "the default tolerance suits a tiny, a huge or a distant mesh" {
   for _ in 0..300 { mesh.expect_found(mesh.random_probe(edit rng)) }
 }
 
+test "a tiny cube has its own point, and its own nearest point" {
+  size = each(1e-90, 1e-130)
+  mesh = brick_block(1, size)
+  expect mesh.locate(vec3(0.3, 0.6, 0.7) * size) is :inside(_)
+  expect mesh.locate(vec3(0.3, 0.6, 1.01) * size) is :outside(some(near))
+    and (near.distance / size).is_near(0.01, 1e-14)
+}
+
 test "a cell accepts a point within the tolerance, and none beyond it" {
   mesh = unit_cube(Options { tolerance: 0.125 })
   expect mesh.locate(vec3(1.125, 0.5, 0.5)) is :inside(found) and found.local == vec3(1.0, 0.5, 0.5)
