@@ -175,6 +175,23 @@ test "a tiny cube has its own point, and its own nearest point" {
     and (near.distance / size).is_near(0.01, 1e-14)
 }
 
+// Scaling by a power of two is exact, so the answers have to agree to the last bit. The scales run
+// from where the default tolerance is about `min_tolerance`, up to about `max_coordinate`.
+test "the units of a mesh don't change a position's cell or weights" (seed: u32) {
+  var rng = random.new(seed)
+  unit = mixed_mesh(edit rng, 0.15)
+  scale = F64(1).ldexp(rng.between(-458, 163))
+  scaled = Mesh(unit.points.map(point => point * scale), unit.cells)
+  for position in [unit.random_probe(edit rng).position, random_offset(edit rng, 4.0)] {
+    match (unit.locate(position), scaled.locate(position * scale)) {
+      (:inside(expected), :inside(found)) | (:outside(some(expected)), :outside(some(found))) => {
+        expect found.cell == expected.cell and found.weights == expected.weights
+      }
+      (expected, found) => panic("{expected} became {found}")
+    }
+  }
+}
+
 test "a cell accepts a point within the tolerance, and none beyond it" {
   mesh = unit_cube(Options { tolerance: 0.125 })
   expect mesh.locate(vec3(1.125, 0.5, 0.5)) is :inside(found) and found.local == vec3(1.0, 0.5, 0.5)
