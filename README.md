@@ -37,7 +37,7 @@ That prints `cell 0, pressure 22.5`. `stet run demo/main.stet` probes a mesh wit
 
 A `Location` has the `cell`, the `local` coordinates, the `weights`, and the `distance` from the position to the point that they describe. The weights are in the order of `mesh.cells[cell].corners()`, and never extrapolate beyond the cell.
 
-A corner or a position is refused if a coordinate is NaN or beyond ±1e50, where the search's arithmetic would overflow.
+A corner or a position is refused if a coordinate is NaN or beyond ±1e50, which keeps the search's arithmetic from overflowing.
 
 ## Cells
 Points and cells are numbered from 0. A cell lists its corners in this order, going around either way. Repeat a corner to make a triangle, a pyramid or a tetrahedron.

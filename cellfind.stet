@@ -18,7 +18,7 @@ pub type Point = shape.Point
 // corner points. They go around the bottom, and then around the top in the same order.
 pub type Cell = cell_list.Cell
 
-// The search multiplies up to six lengths together, which has to fit in a float.
+// The search squares its lengths, and this keeps them far from overflowing.
 pub const max_coordinate = 1e50
 
 // The square of a much shorter distance would round to zero, and so pass for a perfect fit.

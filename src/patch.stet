@@ -19,6 +19,9 @@ const last_step = 1e-8
 // A step that makes the gap wider is halved up to this many times.
 const max_halvings = 10
 
+// Two to any higher power is too large for a float.
+const max_exponent = 1023
+
 // Runs Newton's method from `start`, toward the query point or the nearest that it can get. It
 // stops early once the whole patch is known to be farther off than `reach`.
 pub fn Patch.descend(self, start: Point, reach: F64, max_iterations: Int) -> Descent {
@@ -28,7 +31,8 @@ pub fn Patch.descend(self, start: Point, reach: F64, max_iterations: Int) -> Des
   claim if @shape.contains(start) { @shape.contains(result.local) }
   claim @has_clearance(result.clearance)
 
-  mapping = @mapping()
+  zoom = @zoom()
+  mapping = @mapping(zoom)
   var here = mapping.linear_at(start), clearance = 0.0, iterations = 0
   while iterations < max_iterations {
     iterations += 1
@@ -41,7 +45,7 @@ pub fn Patch.descend(self, start: Point, reach: F64, max_iterations: Int) -> Des
     if move.max_abs_component() <= last_step { break }
   }
 
-  Descent { local: here.local, distance: here.gap.length(), clearance, iterations }
+  Descent { local: here.local, distance: here.gap.length() / zoom, clearance, iterations }
 }
 
 // Returns how far any corner is from the query point along any axis.
@@ -127,8 +131,17 @@ type Mapping {
   rst: Point,
 }
 
-fn Patch.mapping(self) -> Mapping {
-  [a, b, c, d, e, f, g, h] = @corners
+// A step multiplies up to six lengths together, which would underflow in a tiny patch. This factor
+// brings it to a size of about 1. It's a power of two, so it adds no rounding.
+fn Patch.zoom(self) -> F64 {
+  (_, exponent) = @largest_offset().frexp()
+  F64(1).ldexp(min(-exponent, max_exponent))
+}
+
+fn Patch.mapping(self, zoom: F64) -> Mapping {
+  var zoomed = @corners
+  for edit corner in zoomed { corner = corner * zoom }
+  [a, b, c, d, e, f, g, h] = zoomed
   (bottom, top) = match @shape {
     :quad => (bilinear(a, b, c, d), bilinear(a, b, c, d))
     :wedge => ([a, b - a, c - a, Point.zero()], [d, e - d, f - d, Point.zero()])
