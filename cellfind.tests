@@ -351,6 +351,15 @@ test "with a tolerance finer than rounding, a point of the mesh is never outside
   }
 }
 
+test "a position that rounding leaves undecided doesn't use up all the iterations" {
+  points = shape.Shape.brick.corners().map(c => {
+    vec3(2.0 * c.x - 1.0, 2.0 * c.y - 1.0, c.z + c.x * c.y - 1.0)
+  })
+
+  mesh = Mesh(points, unit_cube().cells, Options { max_iterations: Int.max_value() })
+  expect mesh.locate(vec3(-0.5, -0.5, 0.0625 + 1.04e-12)) is :not_converged(_)
+}
+
 test "a mesh that names a missing point is refused" {
   point = each(-1, 8, Int.max_value())
   expect Mesh(unit_cube().points, [
