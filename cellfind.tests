@@ -360,6 +360,19 @@ test "a position that rounding leaves undecided doesn't use up all the iteration
   expect mesh.locate(vec3(-0.5, -0.5, 0.0625 + 1.04e-12)) is :not_converged(_)
 }
 
+test "with no limit on iterations, a search ends at any tolerance" (seed: u32) {
+  var rng = random.new(seed)
+  tolerance = F64(1).ldexp(-rng.between(30, 70))
+  mesh = mixed_mesh(edit rng, 0.15, Options { tolerance, max_iterations: Int.max_value() })
+  position = mesh.random_probe(edit rng).position + random_offset(edit rng, 2.0 * tolerance)
+  match mesh.locate(position) {
+    :inside(found) | :outside(some(found)) | :not_converged(found) => {
+      expect found.distance <= 4.0 * tolerance + 1e-14
+    }
+    :outside(none) => panic("the mesh has cells")
+  }
+}
+
 test "a mesh that names a missing point is refused" {
   point = each(-1, 8, Int.max_value())
   expect Mesh(unit_cube().points, [

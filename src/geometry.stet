@@ -33,6 +33,10 @@ const rounding_share = 100.0 * F64.epsilon()
 // Newton's method seldom needs half as many, so after these it's quicker to halve the piece.
 const iterations_per_piece = 16
 
+// About this many halvings take the largest cell down to the finest tolerance on all three axes. If
+// a piece is still undecided then, rounding is the cause, and going on would only fill memory.
+const max_waiting = 2000
+
 // Toward a point that's off a curved face, each iteration removes only a share of the error.
 const iterations_for_nearest = 64
 
@@ -123,6 +127,7 @@ pub fn Geometry.verdict(self, position: Point, tolerance: F64, max_iterations: I
         and (piece.comes_near(tolerance) or any other in waiting { other.comes_near(tolerance) })
     }
 
+    invariant waiting.size <= max_waiting
     decreases iterations_left
 
     rounding = piece.rounding(tolerance)
