@@ -143,6 +143,7 @@ pub fn Geometry.verdict(self, position: Point, tolerance: F64, max_iterations: I
       proof clearance_rules_out(piece, descent.clearance, tolerance)
       piece = waiting.pop() else return :outside
     } else {
+      if waiting.size == max_waiting { break }
       waiting.push(piece.split_off(tolerance))
     }
   }
