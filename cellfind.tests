@@ -255,6 +255,12 @@ test "outside a warped block, no sampled point is nearer than the candidate" (se
   }
 }
 
+test "beside a blunt triangle, the candidate is on the near side and not the repeated corner" {
+  points = [vec3(19.0, 2.0, 0.0), vec3(1.0, 3.0, 0.0), vec3(15.0, 2.0, 0.0)]
+  expect Mesh(points, [:quad([0, 1, 2, 2])]).locate(vec3(17.0, 1.75, 0.0)) is :outside(some(near))
+    and near.distance.is_near(0.25, 1e-14)
+}
+
 test "of equally near cells, the candidate is the lowest-numbered" {
   cells: List<Cell> = [:quad([0, 1, 2, 3]), :quad([4, 5, 6, 7])]
   mesh = Mesh(unit_cube().points, each(cells, cells.reversed()))
