@@ -158,6 +158,26 @@ test "no corner of a twisted cell is nearer than its nearest point" (shape: Shap
   }
 }
 
+// Each position is a known way from a point of the cell, so the nearest point is no farther off.
+test "no point of any cell is nearer than its nearest, within 0.1%" (shape: Shape, seed: u32) {
+  var rng = random.new(seed)
+  for scale in [vec3(1.0, 1.0, 1.0), vec3(1.0, 1.0, 1e-3), vec3(1.0, 1e-3, 1e-3)] {
+    var corners = warped_corners(edit rng, shape, 0.2).map(corner => tilt(corner.times(scale)))
+    if rng.chance(0.5) {
+      // This makes a triangle, a tetrahedron or a pyramid.
+      for corner in corners.size / 2..corners.size { corners[corner] = corners[corners.size - 1] }
+    }
+
+    for _ in 0..10 {
+      nudge = random_offset(edit rng, F64(1).ldexp(-rng.below(36)))
+      position = plain_position(corners, random_local(edit rng, shape)) + nudge
+      local = cell_of(shape, corners).nearest_local(position, F64.infinity(), plenty)
+      distance = (plain_position(corners, local) - position).length()
+      expect distance <= 1.001 * nudge.length() + 2e-13
+    }
+  }
+}
+
 // The allowance for rounding grows with each halving, and has to stay within what NOTES.md says.
 test "a point 2e-13 of a cell's size beyond the tolerance is outside" (seed: u32) {
   var rng = random.new(seed)
