@@ -13,7 +13,7 @@ import ./interpolation {
   along, are_halves, are_separate_edges, is_behind, is_scale, is_unit, fits, have_moderate_sizes,
   is_clear, max_size, min_size, offsets, point_at, weighted_point,
 }
-import ./patch { Patch, max_offset }
+import ./patch { Descent, Patch, max_offset }
 import ./shape { Cut, Point, Shape, max_corners }
 
 // A cell's corners in space. Those past the shape's count are unused.
@@ -39,6 +39,10 @@ const max_waiting = 2000
 
 // Toward a point that's off a curved face, each iteration removes only a share of the error.
 const iterations_for_nearest = 64
+
+// A piece is only halved if it might have a point within this share of the least distance so far.
+// That leaves a candidate under 0.1% farther off than the nearest point.
+const nearer_share = 0.9991
 
 pub fn Geometry.of(cell: Cell, points: [Point]) -> Geometry {
   proved require every point in cell.corners() { 0 <= point < points.size }
@@ -153,22 +157,50 @@ pub fn Geometry.verdict(self, position: Point, tolerance: F64, max_iterations: I
 
 // Returns the local coordinates of the nearest point to `position` that Newton's method finds. It
 // gives up early, with a poorer point, once the whole cell is known to be beyond `reach`.
+//
+// The method can stop at a repeated corner, on the wrong side of a twist, or partway along a thin
+// cell. So the pieces that might have a nearer point are halved, the most promising first.
 pub fn Geometry.nearest_local(self, position: Point, reach: F64, max_iterations: Int) -> Point {
   require max_iterations >= 1
 
   claim @shape.contains(result)
 
-  patch = @seen_from(position)
   limit = min(max_iterations, iterations_for_nearest)
-  descent = patch.descend(@shape.center(), reach, limit)
-  if descent.clearance > reach { return descent.local }
+  whole = Piece.whole(@seen_from(position))
+  first = whole.patch.approach(reach, limit)
+  var nearest = first.local, least = first.distance
+  var lead = Lead.of(whole, first), waiting = Heap<Lead>()
+  var iterations_left = max_iterations - first.iterations
+  while lead.clearance < nearer_share * min(reach, least) and iterations_left > 0 {
+    invariant waiting.size <= max_waiting
+    decreases max_waiting - waiting.size
 
-  // A twisted face rises toward two corners, and the descent may have set off for the farther one.
-  corner = patch.corners[..@shape.corner_count].find_min_by(offset => offset.length_squared())
-    else panic("every shape has corners")
-  if descent.distance <= patch.corners[corner].length() { return descent.local }
-  patch.descend(@shape.corners()[corner], reach, limit).local
+    if waiting.size == max_waiting { break }
+    other = lead.piece.split_off(0.0)
+    for half in [lead.piece, other] {
+      descent = half.patch.approach(min(reach, least), limit)
+      iterations_left -= descent.iterations
+      waiting.push(Lead.of(half, descent), is_more_promising)
+      if descent.distance + half.drift < least {
+        nearest = @shape.confine(half.in_cell.position_at(descent.local))
+        least = descent.distance
+      }
+    }
+
+    lead = waiting.pop(is_more_promising) else panic("two halves were just added")
+  }
+
+  nearest
 }
+
+// A piece that has been searched. Apart from rounding, it has no point within `clearance`.
+data Lead { piece: Piece, clearance: F64 }
+
+fn Lead.of(piece: Piece, descent: Descent) -> Lead {
+  Lead { piece, clearance: descent.clearance + piece.rounding(0.0) }
+}
+
+fn is_more_promising(a: Lead, b: Lead) -> Bool { a.clearance < b.clearance }
 
 fn Geometry.seen_from(self, position: Point) -> Patch {
   claim result.shape == @shape

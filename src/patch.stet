@@ -48,6 +48,24 @@ pub fn Patch.descend(self, start: Point, reach: F64, max_iterations: Int) -> Des
   Descent { local: here.local, distance: here.gap.length() / zoom, clearance, iterations }
 }
 
+// Descends from the center, and again from the nearest corner if that did no better than it.
+pub fn Patch.approach(self, reach: F64, max_iterations: Int) -> Descent {
+  require max_iterations >= 1
+
+  claim 1 <= result.iterations <= 2 * max_iterations
+  claim @shape.contains(result.local)
+
+  first = @descend(@shape.center(), reach, max_iterations)
+  if first.clearance > reach { return first }
+
+  // A twisted face rises toward two corners, and the descent may have set off for the farther one.
+  corner = @corners[..@shape.corner_count].find_min_by(offset => offset.length_squared())
+    else panic("every shape has corners")
+  if first.distance <= @corners[corner].length() { return first }
+  second = @descend(@shape.corners()[corner], reach, max_iterations)
+  Descent { ..second, iterations: first.iterations + second.iterations }
+}
+
 // Returns how far any corner is from the query point along any axis.
 pub fn Patch.largest_offset(self) -> F64 {
   claim if @is_moderate() {
