@@ -228,19 +228,30 @@ test "cells of wildly mixed sizes don't panic, or lose their corners" (seed: u32
   expect mesh.locate(vec3(max_coordinate, 0.0, 0.0)) is :outside(some(_))
 }
 
-test "outside a square block, the candidate is the block's nearest point" (seed: u32) {
+fn expect_nearest_of_square_block(seed: u32) {
   var rng = random.new(seed)
   mesh = mixed_mesh(edit rng, 0.0)
   for _ in 0..10 {
     position = random_offset(edit rng, 5.0)
-    distance = (position - position.map(x => x.clamp(0.0, F64(side)))).length()
-    if distance == 0.0 {
-      expect mesh.locate(position) is :inside(_)
-    } else {
-      expect mesh.locate(position) is :outside(some(near))
-        and near.distance.is_near(distance, 1e-14)
-    }
+    nearest = position.map(x => x.clamp(0.0, F64(side)))
+    distance = (position - nearest).length()
+    :inside(owner) = mesh.locate(nearest) else panic("the nearest point is in the block")
+    if distance == 0.0 { continue }
+    :outside(some(near)) = mesh.locate(position) else panic("the position is outside the block")
+
+    // A lower-numbered cell wins if it's farther only by rounding.
+    excess = if near.cell < owner.cell { 5e-14 } else { 1e-14 }
+    expect distance - 1e-14 <= near.distance <= distance + excess
   }
+}
+
+test "outside a square block, the candidate is the block's nearest point" (seed: u32) {
+  expect_nearest_of_square_block(seed)
+}
+
+// One position is 2.6 from the block and 3e-7 to the side of an edge, which is 1.4e-14 farther off.
+test "outside a square block, a near tie is still the nearest point" {
+  expect_nearest_of_square_block(2083348821)
 }
 
 test "outside a warped block, no sampled point is nearer than the candidate" (seed: u32) {
