@@ -124,6 +124,24 @@ spec fn are_usable(options: Options) -> Bool {
     and if options.tolerance is some(given) { min_tolerance <= given <= max_coordinate }
 }
 
+// No corner has a coordinate beyond `size`, and one has that much, unless it's zero.
+spec fn is_largest_coordinate(size: F64, points: [Point], cells: [Cell]) -> Bool {
+  (every cell in cells { stay_within(size, points, cell.corners()) })
+    and (size == 0.0 or any cell in cells { reaches(size, points, cell) })
+}
+
+spec fn stay_within(size: F64, points: [Point], corners: [Int]) -> Bool {
+  every point in corners {
+    0 <= point < points.size and points[point].max_abs_component() <= size
+  }
+}
+
+spec fn reaches(size: F64, points: [Point], cell: Cell) -> Bool {
+  any point in cell.corners() {
+    0 <= point < points.size and points[point].max_abs_component() == size
+  }
+}
+
 // Checks a mesh and indexes its cells, which are numbered from 0 in the order given.
 pub fn Mesh.new(
   take points: List<Point>,
@@ -139,6 +157,11 @@ pub fn Mesh.new(
       and result.cells == old cells
       and result.max_iterations == options.max_iterations
       and if options.tolerance is some(given) { result.tolerance == given }
+  }
+
+  claim if succeeds and options.tolerance is none {
+    is_largest_coordinate(result.largest_coordinate, old points, old cells)
+      and result.tolerance == max(1e-12 * result.largest_coordinate, 1e-150)
   }
 
   largest = largest_coordinate(points, cells)
@@ -252,10 +275,18 @@ pub proof fn blend_interpolates(
 fn largest_coordinate(points: [Point], cells: [Cell]) -> F64 fails MeshError {
   claim if succeeds { 0.0 <= result <= max_coordinate }
   claim succeeds == every cell in cells { is_usable(points, cell) }
+  claim if succeeds { is_largest_coordinate(result, points, cells) }
 
   var largest = 0.0
   for number, cell in cells {
-    for point in cell.corners() {
+    invariant every other in cells[..number] { stay_within(largest, points, other.corners()) }
+    invariant largest == 0.0 or any other in cells { reaches(largest, points, other) }
+
+    for at, point in cell.corners() {
+      invariant every other in cells[..number] { stay_within(largest, points, other.corners()) }
+      invariant stay_within(largest, points, cell.corners()[..at])
+      invariant largest == 0.0 or any other in cells { reaches(largest, points, other) }
+
       corner = points.get(point) else fail :no_such_point(number, point)
       if not is_in_range(corner) { fail :bad_point(point) }
       largest = max(largest, corner.max_abs_component())
