@@ -211,6 +211,21 @@ test "a point that's nudged by less than the tolerance is still found" (seed: u3
   }
 }
 
+test "the default iterations are enough in and beside a mesh of needles" {
+  expect Options {}.max_iterations == 2000
+
+  var rng = random.new(8)
+  block = mixed_mesh(edit rng, 0.15)
+  mesh = Mesh(block.points.map(point => point.times(vec3(1.0, 1e-6, 1e-6))), block.cells)
+  for _ in 0..500 {
+    probe = mesh.random_probe(edit rng)
+    mesh.expect_found(probe)
+    nudge = random_offset(edit rng, 1e-8)
+    expect mesh.locate(probe.position + nudge) is :inside(near) | :outside(some(near))
+      and near.distance <= 1.001 * nudge.length()
+  }
+}
+
 test "cells of wildly mixed sizes don't panic, or lose their corners" (seed: u32) {
   var rng = random.new(seed)
   largest = rng.between(-1070, 165)
@@ -398,6 +413,18 @@ test "a mesh that names a missing point is refused" {
   ]) fails :no_such_point(1, _)
 }
 
+test "a failure names the point or the position that's at fault" {
+  expect Mesh(trapezoid, [:quad([0, 1, 9, 3])]) fails :no_such_point(0, 9)
+
+  (mesh, bad) = (unit_cube(), vec3(1.0, 2e50, 3.0))
+  _ = mesh.locate_all([Point.zero(), bad, -bad]) catch failure {
+    expect failure.position == bad
+    return
+  }
+
+  panic("a bad position was accepted")
+}
+
 test "a coordinate that's out of range is refused, unless no cell uses it" {
   value = each(F64.nan(), F64.infinity(), -1e51)
   bad = each(vec3(value, 0.0, 0.0), vec3(0.0, value, 0.0), vec3(0.0, 0.0, value))
@@ -408,7 +435,7 @@ test "a coordinate that's out of range is refused, unless no cell uses it" {
 }
 
 test "options that are out of range are refused" {
-  tolerance = each(0.0, -1.0, F64.nan(), F64.infinity())
+  tolerance = each(0.0, -1.0, 9e-151, 1.1e50, F64.nan(), F64.infinity())
   expect unit_cube(Options { tolerance }) fails :bad_tolerance
   expect unit_cube(Options { max_iterations: 0 }) fails :bad_max_iterations
 }
