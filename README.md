@@ -52,20 +52,25 @@ A quadrilateral is a surface in space, and needn't be flat. For a 2D mesh, use z
 
 ## Options
 Pass them as in `cellfind.Options { tolerance: 1e-6 }`.
-- `tolerance` is how far from a cell a position may be and still be accepted, in the mesh's units. The default is 1e-12 of the largest coordinate of any corner. Raise it if your data was saved in single precision.
-- `max_iterations` is how many iterations of Newton's method a cell gets to accept or rule out a position. The default is 2,000, and most cells take under five.
+- `tolerance` is how far from a cell a position may be and still be accepted, in the mesh's units. The default is 1e-12 of the largest coordinate of any corner, and at least 1e-150. Raise it if your data was saved in single precision.
+- `max_iterations` is how many iterations of Newton's method a cell gets to accept or rule out a position. The default is 2,000, and most cells take under five. A cell gets about as many again to find its candidate.
 
 ## How it works
-A tree of bounding boxes narrows the candidates, and Newton's method inverts each one's mapping, with its steps kept within the cell. Stopping short of a point doesn't show that it's outside. So a cell is only ruled out once a plane separates the point from each of its pieces, and it's halved until that happens or a piece reaches the point. A cell that runs out of iterations first has failed to converge. That can happen beside a cell that's folded or sheared almost flat, or with a tolerance finer than rounding, which the search puts at up to 2e-13 of a cell's size.
+A tree of bounding boxes narrows the candidates, and Newton's method inverts each one's mapping, with its steps kept within the cell. Stopping short of a point doesn't show that it's outside. So a cell is only ruled out once a plane separates the point from each of its pieces, and it's halved until that happens or a piece reaches the point. A cell that runs out of iterations first, or has 2,000 pieces waiting, has failed to converge. That can happen beside a cell that's folded or sheared almost flat, or with a tolerance finer than rounding. That's up to 2e-13 of a cell's size, or about 1e-15 of its coordinates if that's more.
 
-On one core, a million cells are indexed in half a second. A query in a twisted block then takes 2 to 7 µs, or about 30 µs outside it. In a curved boundary layer, whose cells are 100,000 times as wide as they're thick, it takes 70 to 170 µs. A good hint saves a tenth at most, since the lower-numbered candidates still have to be tried. test/large_mesh.stet measures these.
+A cell's candidate is found by halving too, until planes show that no piece is 0.1% nearer, or the iterations run out.
+
+On one core, a million cells are indexed in half a second. A query in a twisted block then takes 3 to 9 µs, or about 60 µs outside it. In a curved boundary layer, whose cells are 100,000 times as wide as they're thick, it takes 100 to 200 µs, or about 500 µs outside it. A good hint saves a tenth at most, since the lower-numbered candidates still have to be tried. test/large_mesh.stet measures these.
+
+A distant position can take much longer, since every cell is searched whose box is nearer than the candidate. Straight out from a tilted sheet of 250,000 quadrilaterals, a query takes 3 ms at one sheet's width, and 300 ms at a hundred.
 
 ## What's proved
 These take floating-point rounding into account, and hold for as long as memory lasts.
 
 **For every mesh and position:**
-- `Mesh` fails only for a missing point, or a corner or an option that's out of range, and always for those. It keeps the points, cells and options that it's given.
+- `Mesh` fails only for a missing point, or a corner or an option that's out of range, and always for those. It keeps the points, cells and options that it's given, and its default tolerance is the one above.
 - `locate` and `locate_all` always end, never panic, and fail only for a position that's out of range. `Mesh` ends too, and could only panic by running out of stack as it sorts the boxes. `blend` only panics on arguments that don't fit the mesh.
+- A cell never has more than 2,000 pieces waiting between steps, however large `max_iterations` is.
 - Every location's local coordinates are within its cell. Its weights are never negative, and sum to one within 1e-14. Its distance is that from the position to the cell's corners blended by those weights.
 - The tree misses no cell whose bounding box has the position. If any of those cells accepts the position, it goes to the lowest-numbered one that does.
 - A hint never changes what `locate` returns, even where cells overlap or the hint names no cell.
@@ -83,7 +88,9 @@ A cell's points are those that src/interpolation.stet interpolates between its c
 **Checked on every call:** a cell accepts a position only after blending its corners by the weights, and finding the result within the tolerance.
 
 **Only tested,** on warped, folded, collapsed and very thin cells:
-- Newton's method converges, so that a cell accepts its own points and rules out the others. In cells that are folded by joining corners, a few points in a million need more than the default iterations. The proofs would allow `:not_converged` for any position in a cell's box.
+- Newton's method converges, so that a cell accepts its own points and rules out the others. In cells that are folded by joining corners, a few points in a million need more than the default iterations. That rises to a few in a hundred in a pyramid that's flattened onto a twisted base, and it's a few in ten thousand in a needle that's a billion times as long as it's wide. The proofs would allow `:not_converged` for any position in a cell's box.
 - A point of a cell is never outside at sizes beyond those above, or with a tolerance finer than rounding.
-- An outside position's candidate is the nearest point of the mesh, in the lowest-numbered of equally near cells. That's tested on square and mildly warped cells. The search within a cell is local, so on a twisted one it can miss a nearer point or a tie, though it does no worse than the nearest corner.
-- The default tolerance is 1e-12 of the largest coordinate, and sorting a million boxes doesn't run out of stack.
+- An outside position's candidate is under 0.1% farther off than the mesh's nearest point, apart from rounding. A cell that's folded almost flat can run out of iterations first, and nothing reports that, though it does no worse than its nearest corner.
+- On square and mildly warped cells, the candidate is the nearest point itself, in the lowest-numbered of equally near cells. A warped cell can miss a point that's under 0.1% nearer, and so lose a tie.
+- The mesh's units don't change a position's cell or weights, for meshes from 1e-137 to 1e49 across.
+- Sorting a million boxes doesn't run out of stack.
