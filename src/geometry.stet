@@ -131,6 +131,7 @@ pub fn Geometry.verdict(self, position: Point, tolerance: F64, max_iterations: I
         and (piece.comes_near(tolerance) or any other in waiting { other.comes_near(tolerance) })
     }
 
+    // Memory is bounded, however many iterations are allowed.
     invariant waiting.size <= max_waiting
     decreases iterations_left
 
@@ -172,6 +173,7 @@ pub fn Geometry.nearest_local(self, position: Point, reach: F64, max_iterations:
   var lead = Lead.of(whole, first), waiting = Heap<Lead>()
   var iterations_left = max_iterations - first.iterations
   while lead.clearance < nearer_share * min(reach, least) and iterations_left > 0 {
+    // Memory is bounded, however many iterations are allowed.
     invariant waiting.size <= max_waiting
     decreases max_waiting - waiting.size
 

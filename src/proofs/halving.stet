@@ -421,6 +421,8 @@ proof fn line_is_steady(a: F64, b: F64, c: F64, d: F64, t: F64, error: F64, scal
   wider = error + 2e-16 * scale
   is_bracketed(a, c, error, scale)
   is_bracketed(b, d, error, scale)
+
+  // The second line lies between two shifted copies of the first.
   between_rises(a - wider, b - wider, c, d, t)
   between_rises(c, d, a + wider, b + wider, t)
   line_shifts(a, b, t, wider, scale)
