@@ -1,9 +1,6 @@
 # Notes
 
 ## Open questions
-- **Is the tolerance a distance, or a margin on local coordinates?** It's taken to be a distance in the mesh's units, since SPEC.md ties it to reproducing the position.
-- **What if one cell fails to converge, and a higher-numbered one accepts the point?** The point goes to the one that accepts it, since its weights are good. Failure to converge is reported when no cell accepts the point.
-- **Do quadrilaterals lie in a plane?** They needn't. A quadrilateral is a surface in space, which accepts the points within the tolerance of it. A flat mesh uses z = 0.
 - **Should the default tolerance be larger?** It's 1e-12 of the largest coordinate. In a mesh of a few large cells, that leaves a thin band just beyond the tolerance that fails to converge (see below). A default of 1e-11 should close the band, but cells would accept points from ten times as far.
 - **Should a candidate that's within the tolerance count as inside?** It doesn't. A candidate comes from a second search, after no cell has accepted the position, so it can be within the tolerance: by any amount if the outcome is `:not_converged`, and by under a tenth if it's `:outside`.
 
@@ -15,7 +12,10 @@
 5. I'm never told that a point is outside when it's in a cell, or when the search failed to converge.
 
 ## Other rules
-- A position between 0.9 and 1 tolerance from a curved, thin or collapsed cell may be either accepted or outside, since deciding at exactly the tolerance could take any amount of work. A nearer one is never outside.
+- The tolerance is a distance in the mesh's units, and not a margin on local coordinates.
+- A quadrilateral is a surface in space, which accepts the points within the tolerance of it.
+- A cell that fails to converge gives way to a higher-numbered one that accepts the point. Failure to converge is reported when no cell accepts it.
+- A position between 0.9 and 1 tolerance from a curved, thin or collapsed cell may be either accepted or outside, since deciding at exactly the tolerance could take any amount of work. So an `:outside` candidate may be at 0.9 to 1 tolerance. A nearer position is never outside.
 - Rounding widens that band, by up to about 2e-13 of the cell's size beside a twisted face. A position there that's beyond the tolerance fails to converge. At the default tolerance, that takes a cell that's about half as large as the mesh's largest coordinate, or more.
 - Of equally near candidates, the lowest-numbered is returned. Distances count as equal if they differ only by rounding, and by no more than the tolerance. From so far off that rounding hides the tolerance, any of them may be.
 - A point that no cell uses isn't checked, and doesn't affect the default tolerance.
