@@ -12,6 +12,18 @@ const trapezoid: List<Point> = [
   vec3(0.0, 2.0, 0.0),
 ]
 
+// Its top is a saddle, which passes through (0.5, 0.5, 0.8125).
+const twisted_brick: List<Point> = [
+  vec3(-1.0, -1.0, -1.0),
+  vec3(1.0, -1.0, -1.0),
+  vec3(1.0, 1.0, -1.0),
+  vec3(-1.0, 1.0, -1.0),
+  vec3(-1.0, -1.0, 1.0),
+  vec3(1.0, -1.0, 0.5),
+  vec3(1.0, 1.0, 1.0),
+  vec3(-1.0, 1.0, 0.5),
+]
+
 // Returns a block of bricks and pairs of wedges, with quadrilaterals on some of the bricks' faces.
 // Each point is moved by up to `warp` along each axis, and the cells are numbered at random.
 fn mixed_mesh(edit rng: Rng, warp: F64, options: Options = Options {}) -> Mesh {
@@ -42,6 +54,17 @@ fn mixed_mesh(edit rng: Rng, warp: F64, options: Options = Options {}) -> Mesh {
 
 fn unit_cube(options: Options = Options {}) -> Mesh {
   Mesh(shape.Shape.brick.corners(), [:brick([0, 1, 2, 3, 4, 5, 6, 7])], options)
+}
+
+// Returns a mesh of the one cell that has these corners.
+fn lone_cell(corners: [Point], options: Options = Options {}) -> Mesh {
+  cell: Cell = match corners.size {
+    4 => :quad([0, 1, 2, 3])
+    6 => :wedge([0, 1, 2, 3, 4, 5])
+    else => :brick([0, 1, 2, 3, 4, 5, 6, 7])
+  }
+
+  Mesh(corners, [cell], options)
 }
 
 // Returns a block of `count` bricks along each side, numbered along x, then y, then z.
@@ -197,6 +220,17 @@ test "a cell accepts a point within the tolerance, and none beyond it" {
   expect mesh.locate(vec3(1.125, 0.5, 0.5)) is :inside(found) and found.local == vec3(1.0, 0.5, 0.5)
   expect mesh.locate(vec3(1.126, 0.5, 0.5)) is :outside(_)
   expect mesh.locate(vec3(1.1, 1.1, 0.5)) is :outside(_)
+}
+
+test "just off a twisted face, a position is inside, and a little farther off it's outside" {
+  mesh = lone_cell(twisted_brick)
+  expect mesh.locate(vec3(0.5, 0.5, 0.8125000000011)) is :inside(found)
+    and found.cell == 0
+    and (found.local - vec3(0.75, 0.75, 1.0)).length() <= 1e-9
+  expect mesh.locate(vec3(0.5, 0.5, 0.812500000021)) is :outside(some(near))
+    and near.cell == 0
+    and 2.06e-11 <= near.distance <= 2.08e-11
+  expect mesh.tolerance == 2e-11
 }
 
 test "a point that's nudged by less than the tolerance is still found" (seed: u32) {
