@@ -1,6 +1,6 @@
 import random { Rng }
 import vectors { vec3 }
-import ./src/samples { plain_position, random_local, random_offset }
+import ./src/samples { plain_position, random_local, random_offset, warped_corners }
 
 // The sample meshes have this many unit cells along each side.
 const side = 3
@@ -231,6 +231,34 @@ test "just off a twisted face, a position is inside, and a little farther off it
     and near.cell == 0
     and 2.06e-11 <= near.distance <= 2.08e-11
   expect mesh.tolerance == 2e-11
+}
+
+// Halves the way from a position that's inside to one that's outside, until they meet at the edge
+// of the tolerance. That lands in any band of undecided positions between them, however thin.
+fn Mesh.expect_decided_between(self, start: Point, end: Point) {
+  var inner = start, outer = end
+  for _ in 0..64 {
+    middle = (inner + outer) * 0.5
+    match @locate(middle) {
+      :inside(found) if found.distance <= @tolerance => inner = middle
+      :outside(some(near)) if near.distance > 0.9 * @tolerance => outer = middle
+      outcome => panic("{middle} gave {outcome}, at a tolerance of {@tolerance}")
+    }
+  }
+}
+
+test "beside a twisted cell, every position is inside or outside" (kind: shape.Shape, seed: u32) {
+  var rng = random.new(seed)
+  for shift in [0.0, 10.0, 1e4] {
+    scale = vec3(1.0, 1.0, 1.0) + random_offset(edit rng, 0.8)
+    center = random_offset(edit rng, shift)
+    corners = warped_corners(edit rng, kind, 0.25)
+      .map(corner => { center + (corner - kind.center()).times(scale) })
+
+    start = plain_position(corners, random_local(edit rng, kind))
+    end = center + random_offset(edit rng, 1.0).normalize_or_zero() * 4.0
+    lone_cell(corners).expect_decided_between(start, end)
+  }
 }
 
 test "a point that's nudged by less than the tolerance is still found" (seed: u32) {
