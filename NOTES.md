@@ -1,7 +1,6 @@
 # Notes
 
 ## Open questions
-- **Should the default tolerance be larger?** It's 1e-12 of the largest coordinate. In a mesh of a few large cells, that leaves a thin band just beyond the tolerance that fails to converge (see below). A default of 1e-11 should close the band, but cells would accept points from ten times as far.
 - **Should a candidate that's within the tolerance count as inside?** It doesn't. A candidate comes from a second search, after no cell has accepted the position, so it can be within the tolerance: by any amount if the outcome is `:not_converged`, and by under a tenth if it's `:outside`.
 
 ## Rules that must always hold
@@ -16,7 +15,7 @@
 - A quadrilateral is a surface in space, which accepts the points within the tolerance of it.
 - A cell that fails to converge gives way to a higher-numbered one that accepts the point. Failure to converge is reported when no cell accepts it.
 - A position between 0.9 and 1 tolerance from a curved, thin or collapsed cell may be either accepted or outside, since deciding at exactly the tolerance could take any amount of work. So an `:outside` candidate may be at 0.9 to 1 tolerance. A nearer position is never outside.
-- Rounding widens that band, by up to about 2e-13 of the cell's size beside a twisted face. A position there that's beyond the tolerance fails to converge. At the default tolerance, that takes a cell that's about half as large as the mesh's largest coordinate, or more.
+- With the default options, a position beside an ordinary twisted cell is inside or outside, however near it is to the edge of the tolerance. A finer tolerance may leave a band there that fails to converge.
 - Of equally near candidates, the lowest-numbered is returned. Distances count as equal if they differ only by rounding, and by no more than the tolerance. From so far off that rounding hides the tolerance, any of them may be.
 - A point that no cell uses isn't checked, and doesn't affect the default tolerance.
 - A tolerance has to be from 1e-150 to 1e50, and `max_iterations` at least 1.

@@ -52,11 +52,16 @@ A quadrilateral is a surface in space, and needn't be flat. For a 2D mesh, use z
 
 ## Options
 Pass them as in `cellfind.Options { tolerance: 1e-6 }`.
-- `tolerance` is how far from a cell a position may be and still be accepted, in the mesh's units. The default is 1e-12 of the largest coordinate of any corner, and at least 1e-150. Raise it if your data was saved in single precision.
+- `tolerance` is how far from a cell a position may be and still be accepted, in the mesh's units. Raise it if your data was saved in single precision. The default is the greatest of:
+  - 1e-12 of the largest coordinate of any corner
+  - 1e-11 of the greatest width of any one cell, which is the most that two of its corners differ in x, in y or in z
+  - 1e-150.
 - `max_iterations` is how many iterations of Newton's method a cell gets to accept or rule out a position. The default is 2,000, and most cells take under five. A cell gets about as many again to find its candidate.
 
+A tolerance that you give is kept as given. If it's finer than the default, positions in a thin band just beyond it may be `:not_converged`. Beside a twisted cell, that band appears at tolerances under about 2e-12 of the cell's width, and is up to about 2e-13 of that width thick. Under about 1e-15 of a cell's coordinates, its own points may not converge either.
+
 ## How it works
-A tree of bounding boxes narrows the candidates, and Newton's method inverts each one's mapping, with its steps kept within the cell. Stopping short of a point doesn't show that it's outside. So a cell is only ruled out once a plane separates the point from each of its pieces, and it's halved until that happens or a piece reaches the point. A cell that runs out of iterations first, or has 2,000 pieces waiting, has failed to converge. That can happen beside a cell that's folded or sheared almost flat, or with a tolerance finer than rounding. That's up to 2e-13 of a cell's size, or about 1e-15 of its coordinates if that's more.
+A tree of bounding boxes narrows the candidates, and Newton's method inverts each one's mapping, with its steps kept within the cell. Stopping short of a point doesn't show that it's outside. So a cell is only ruled out once a plane separates the point from each of its pieces, and it's halved until that happens or a piece reaches the point. A cell that runs out of iterations first, or has 2,000 pieces waiting, has failed to converge. That can happen beside a cell that's folded or sheared almost flat, or with a tolerance that's finer than the default.
 
 A cell's candidate is found by halving too, until planes show that no piece is 0.1% nearer, or the iterations run out.
 
@@ -89,6 +94,7 @@ A cell's points are those that src/interpolation.stet interpolates between its c
 
 **Only tested,** on warped, folded, collapsed and very thin cells:
 - Newton's method converges, so that a cell accepts its own points and rules out the others. In cells that are folded by joining corners, a few points in a million need more than the default iterations. That rises to a few in a hundred in a pyramid that's flattened onto a twisted base, and it's a few in ten thousand in a needle that's a billion times as long as it's wide. The proofs would allow `:not_converged` for any position in a cell's box.
+- With the default options, a position beside an ordinary twisted cell is `:inside` or `:outside`, however near it is to the edge of the tolerance.
 - A point of a cell is never outside at sizes beyond those above, or with a tolerance finer than rounding.
 - An outside position's candidate is under 0.1% farther off than the mesh's nearest point, apart from rounding. A cell that's folded almost flat can run out of iterations first, and nothing reports that, though it does no worse than its nearest corner.
 - On square and mildly warped cells, the candidate is the nearest point itself, in the lowest-numbered of equally near cells. A warped cell can miss a point that's under 0.1% nearer, and so lose a tie.

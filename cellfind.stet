@@ -5,6 +5,7 @@ pub module
 
 part search
 
+import vectors { Axis }
 import ./src/box_tree { BoxTree }
 import ./src/cell as cell_list { shape_of }
 import ./src/geometry { Geometry, Verdict }
@@ -24,12 +25,18 @@ pub const max_coordinate = 1e50
 // The square of a much shorter distance would round to zero, and so pass for a perfect fit.
 pub const min_tolerance = 1e-150
 
-// The default tolerance, as a share of the largest coordinate. It's some 4,500 rounding errors.
-const default_tolerance_share = 1e-12
+// The default tolerance is at least this share of the largest coordinate, which is some 4,500
+// rounding errors.
+const coordinate_share = 1e-12
+
+// It's also at least this share of any cell's width. What a cell allows for rounding grows with its
+// width, and has to fit in a tenth of the tolerance for every position to be decided.
+const width_share = 1e-11
 
 pub data Options {
   // A cell accepts a point that's within this distance of it, in the mesh's own units. The default
-  // is 1e-12 of the largest coordinate of any corner.
+  // is the greatest of 1e-12 of the largest coordinate of any corner, 1e-11 of the greatest width
+  // of any cell along x, y or z, and `min_tolerance`.
   tolerance: F64? = none,
 
   // A cell that hasn't accepted or ruled out a point after this many iterations of Newton's method
@@ -142,6 +149,37 @@ spec fn reaches(size: F64, points: [Point], cell: Cell) -> Bool {
   }
 }
 
+// No two corners of a cell differ by more than `width` in x, y or z, and two differ by that much,
+// unless it's zero.
+spec fn is_greatest_width(width: F64, points: [Point], cells: [Cell]) -> Bool {
+  (every cell in cells { is_no_wider(width, points, cell) })
+    and (width == 0.0 or any cell in cells { spans(width, points, cell) })
+}
+
+spec fn is_no_wider(width: F64, points: [Point], cell: Cell) -> Bool {
+  every axis: Axis { is_no_wider_along(axis, width, points, cell) }
+}
+
+spec fn is_no_wider_along(axis: Axis, width: F64, points: [Point], cell: Cell) -> Bool {
+  has_corners(points, cell) and every a in cell.corners() {
+    every b in cell.corners() {
+      points[a].component(axis) - points[b].component(axis) <= width
+    }
+  }
+}
+
+spec fn spans(width: F64, points: [Point], cell: Cell) -> Bool {
+  any axis: Axis { spans_along(axis, width, points, cell) }
+}
+
+spec fn spans_along(axis: Axis, width: F64, points: [Point], cell: Cell) -> Bool {
+  has_corners(points, cell) and any a in cell.corners() {
+    any b in cell.corners() {
+      points[a].component(axis) - points[b].component(axis) == width
+    }
+  }
+}
+
 // Checks a mesh and indexes its cells, which are numbered from 0 in the order given.
 pub fn Mesh.new(
   take points: List<Point>,
@@ -160,12 +198,17 @@ pub fn Mesh.new(
   }
 
   claim if succeeds and options.tolerance is none {
-    is_largest_coordinate(result.largest_coordinate, old points, old cells)
-      and result.tolerance == max(1e-12 * result.largest_coordinate, 1e-150)
+    is_largest_coordinate(result.largest_coordinate, old points, old cells) and any width: F64 {
+      is_greatest_width(width, old points, old cells)
+        and result.tolerance == max(max(1e-12 * result.largest_coordinate, 1e-11 * width), 1e-150)
+    }
   }
 
   largest = largest_coordinate(points, cells)
-  tolerance = options.tolerance else max(default_tolerance_share * largest, min_tolerance)
+  tolerance = options.tolerance else max(
+    max(coordinate_share * largest, width_share * greatest_width(points, cells)),
+    min_tolerance,
+  )
   if not min_tolerance <= tolerance <= max_coordinate { fail :bad_tolerance }
   if options.max_iterations < 1 { fail :bad_max_iterations }
 
@@ -294,6 +337,55 @@ fn largest_coordinate(points: [Point], cells: [Cell]) -> F64 fails MeshError {
   }
 
   largest
+}
+
+fn greatest_width(points: [Point], cells: [Cell]) -> F64 {
+  proved require every cell in cells { is_usable(points, cell) }
+
+  claim 0.0 <= result <= 2.0 * max_coordinate
+  claim is_greatest_width(result, points, cells)
+
+  var greatest = 0.0
+  for number, cell in cells {
+    invariant 0.0 <= greatest <= 2.0 * max_coordinate
+    invariant every other in cells[..number] { is_no_wider(greatest, points, other) }
+    invariant greatest == 0.0 or any other in cells { spans(greatest, points, other) }
+
+    greatest = max(greatest, width_of(cell, points))
+  }
+
+  greatest
+}
+
+fn width_of(cell: Cell, points: [Point]) -> F64 {
+  proved require is_usable(points, cell)
+
+  claim 0.0 <= result <= 2.0 * max_coordinate
+  claim is_no_wider(result, points, cell) and spans(result, points, cell)
+
+  max(max(width_along(0, cell, points), width_along(1, cell, points)), width_along(2, cell, points))
+}
+
+fn width_along(axis: Axis, cell: Cell, points: [Point]) -> F64 {
+  proved require is_usable(points, cell)
+
+  claim 0.0 <= result <= 2.0 * max_coordinate
+  claim is_no_wider_along(axis, result, points, cell) and spans_along(axis, result, points, cell)
+
+  corners = cell.corners()
+  var low = points[corners[0]].component(axis), high = low
+  for at, point in corners {
+    invariant -max_coordinate <= low <= high <= max_coordinate
+    invariant every other in corners[..at] { low <= points[other].component(axis) <= high }
+    invariant any other in corners { identical(points[other].component(axis), low) }
+    invariant any other in corners { identical(points[other].component(axis), high) }
+
+    coordinate = points[point].component(axis)
+    if coordinate < low { low = coordinate }
+    if coordinate > high { high = coordinate }
+  }
+
+  high - low
 }
 
 fn is_in_range(point: Point) -> Bool {

@@ -182,6 +182,21 @@ test "blending reproduces a linear field, however warped the cells" (seed: u32) 
     and mesh.blend(found, values).is_near(7.0 + slope.dot(position), 4.0 * mesh.tolerance)
 }
 
+test "a cell's width only raises the default tolerance if it's large for its coordinates" {
+  square = shape.Shape.quad.corners()
+  distant = lone_cell(square.map(corner => corner + vec3(1000.0, 0.0, 0.0)))
+  expect distant.tolerance.is_near(1.001e-9, 1e-24)
+
+  // The mesh is 8 wide, but its widest cell is the wall, which is 5 high.
+  wall = square.map(corner => vec3(corner.x, 0.0, 5.0 * corner.y))
+  floor = square.map(corner => corner + vec3(7.0, 0.0, 0.0))
+  mesh = Mesh(wall + floor, [:quad([0, 1, 2, 3]), :quad([4, 5, 6, 7])])
+  expect mesh.tolerance.is_near(5e-11, 1e-25)
+
+  expect Mesh([], []).tolerance == 1e-150
+  expect lone_cell(wall, Options { tolerance: 1e-13 }).tolerance == 1e-13
+}
+
 test "the default tolerance suits a tiny, a huge or a distant mesh" {
   (scale, offset) = each((1e-40, 0.0), (1e-9, 0.0), (3e49, 0.0), (10.0, 5e6))
   var rng = random.new(7)
@@ -450,7 +465,8 @@ test "a position that rounding leaves undecided doesn't use up all the iteration
     vec3(2.0 * c.x - 1.0, 2.0 * c.y - 1.0, c.z + c.x * c.y - 1.0)
   })
 
-  mesh = Mesh(points, unit_cube().cells, Options { max_iterations: Int.max_value() })
+  mesh =
+    Mesh(points, unit_cube().cells, Options { tolerance: 1e-12, max_iterations: Int.max_value() })
   expect mesh.locate(vec3(-0.5, -0.5, 0.0625 + 1.04e-12)) is :not_converged(_)
 }
 
@@ -492,7 +508,7 @@ test "a coordinate that's out of range is refused, unless no cell uses it" {
   bad = each(vec3(value, 0.0, 0.0), vec3(0.0, value, 0.0), vec3(0.0, 0.0, value))
   points = unit_cube().points + [bad]
   expect Mesh(points, [:quad([0, 1, 2, 8])]) fails :bad_point(8)
-  expect Mesh(points, [:quad([0, 1, 2, 3])]).tolerance == 1e-12
+  expect Mesh(points, [:quad([0, 1, 2, 3])]).tolerance == 1e-11
   expect unit_cube().locate(bad) fails BadPosition { .. }
 }
 
