@@ -24,6 +24,18 @@ const twisted_brick: List<Point> = [
   vec3(-1.0, 1.0, 0.5),
 ]
 
+// This is a brick whose top is one point, which is about level with its twisted base.
+const flat_pyramid: List<Point> = [
+  vec3(1.0, 2.0, 0.0),
+  vec3(12.0, 2.0, 0.0),
+  vec3(8.0, 10.0, 3.0),
+  vec3(0.0, 11.0, -2.0),
+  vec3(4.96, 3.72, 0.0),
+  vec3(4.96, 3.72, 0.0),
+  vec3(4.96, 3.72, 0.0),
+  vec3(4.96, 3.72, 0.0),
+]
+
 // Returns a block of bricks and pairs of wedges, with quadrilaterals on some of the bricks' faces.
 // Each point is moved by up to `warp` along each axis, and the cells are numbered at random.
 fn mixed_mesh(edit rng: Rng, warp: F64, options: Options = Options {}) -> Mesh {
@@ -450,6 +462,26 @@ test "a cell that fails to converge gives way to a later one that accepts the po
   expect Mesh(points, cells[..1], options).locate(position) is :not_converged(_)
   expect Mesh(points, cells, options).locate(position, each(0, 1)) is :inside(found)
     and found.cell == 1
+}
+
+test "a flattened pyramid accepts a point that only its candidate reaches" {
+  mesh = lone_cell(flat_pyramid, Options { tolerance: 1e-10 })
+  mesh.expect_found(Probe { position: vec3(8.2601, 3.657333, 0.3176), cell: 0 })
+}
+
+test "a cell that accepts by its candidate wins over a later one, whatever the hint" {
+  box = shape.Shape.brick.corners().map(c => vec3(20.0 * c.x, 20.0 * c.y, 10.0 * c.z - 5.0))
+  cells: List<Cell> = [:brick([0, 1, 2, 3, 4, 5, 6, 7]), :brick([8, 9, 10, 11, 12, 13, 14, 15])]
+  mesh = Mesh(flat_pyramid + box, cells, Options { tolerance: 1e-10 })
+  hint: Int? = each(none, 0, 1)
+  expect mesh.locate(vec3(8.2601, 3.657333, 0.3176), hint) is :inside(found) and found.cell == 0
+}
+
+test "a cell whose candidate is beyond the tolerance still fails to converge" {
+  mesh = lone_cell(twisted_brick, Options { max_iterations: 1 })
+  expect mesh.locate(vec3(0.5, 0.5, 0.5)) is :not_converged(best)
+    and best.cell == 0
+    and best.distance > mesh.tolerance
 }
 
 test "with a tolerance finer than rounding, a point of the mesh is never outside" {
