@@ -484,6 +484,33 @@ test "a cell whose candidate is beyond the tolerance still fails to converge" {
     and best.distance > mesh.tolerance
 }
 
+// Each cell is also asked alone, since the mesh wouldn't report one that gave way to a later cell.
+test "no cell fails to converge on a point that it found" (seed: u32) {
+  var rng = random.new(seed)
+  options = Options {
+    tolerance: F64(1).ldexp(-rng.between(4, 40)),
+    max_iterations: rng.between(1, 6),
+  }
+
+  mesh = mixed_mesh(edit rng, 0.6, options)
+  for _ in 0..10 {
+    position = mesh.random_probe(edit rng).position
+    alone = List.filled_by(
+      mesh.cells.size,
+      cell => lone_cell(mesh.corner_points(cell), options).locate(position),
+    )
+    together = mesh.locate(position, rng.below(mesh.cells.size))
+    for outcome in alone + [together] {
+      if outcome is :not_converged(best) { expect best.distance > mesh.tolerance }
+    }
+
+    match alone.find_where(outcome => outcome is :inside(_)) {
+      some(first) => expect together is :inside(found) and found.cell == first
+      none => expect together is :not_converged(_)
+    }
+  }
+}
+
 test "with a tolerance finer than rounding, a point of the mesh is never outside" {
   var rng = random.new(4)
   mesh = mixed_mesh(edit rng, 0.15, Options { tolerance: 1e-30 })

@@ -155,12 +155,15 @@ spec fn Mesh.is_right(self, outcome: Outcome, position: Point) -> Bool {
     :inside(found) => @describes(found, position)
       and found.distance <= @tolerance
       and @is_first_to_accept(found.cell, found.local, position)
+      and @unconverged_cells_miss(position)
     :outside(nearest) => @all_rule_out(position, @cells.size, except: [])
       and (nearest is none) == @cells.is_empty()
       and if nearest is some(candidate) { @describes(candidate, position) }
     :not_converged(candidate) => @none_accepts(position, @cells.size)
       and @fails_to_converge(candidate.cell, position)
       and @describes(candidate, position)
+      and candidate.distance > @tolerance
+      and @unconverged_cells_miss(position)
       and every cell in 0..@cells.size {
         if @fails_to_converge(cell, position) {
           @may_prefer(candidate, @nearest_in(cell, position, F64.infinity()))
@@ -243,6 +246,15 @@ spec fn Mesh.all_rule_out(self, position: Point, limit: Int, except: [Int]) -> B
 
 spec fn Mesh.fails_to_converge(self, cell: Int, position: Point) -> Bool {
   @tree.has(cell, position) and @verdict(cell, position) is :not_converged
+}
+
+// A cell only fails to converge if its candidate is farther off than the tolerance.
+spec fn Mesh.unconverged_cells_miss(self, position: Point) -> Bool {
+  every cell in 0..@cells.size {
+    if @fails_to_converge(cell, position) {
+      @nearest_in(cell, position, F64.infinity()).distance > @tolerance
+    }
+  }
 }
 
 // `chosen` is as near as `other`, within the tolerance, and has the lower number unless it's
