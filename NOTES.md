@@ -1,7 +1,7 @@
 # Notes
 
 ## Open questions
-- **Should a candidate that's within the tolerance count as inside?** It doesn't. A candidate comes from a second search, after no cell has accepted the position, so it can be within the tolerance: by any amount if the outcome is `:not_converged`, and by under a tenth if it's `:outside`.
+None.
 
 ## Rules that must always hold
 1. The weights that I get are never negative, and sum to one.
@@ -9,13 +9,16 @@
 3. My point goes to the lowest-numbered cell that accepts it.
 4. A hint never changes my answer.
 5. I'm never told that a point is outside when it's in a cell, or when the search failed to converge.
+6. When I'm told that the search didn't converge, its candidate is farther off than the tolerance.
+7. With the default options, a position beside an ordinary twisted cell is inside or outside, however near it is to the edge of the tolerance.
 
 ## Other rules
 - The tolerance is a distance in the mesh's units, and not a margin on local coordinates.
 - A quadrilateral is a surface in space, which accepts the points within the tolerance of it.
-- A cell that fails to converge gives way to a higher-numbered one that accepts the point. Failure to converge is reported when no cell accepts it.
+- A cell that couldn't rule a position out, and whose candidate is within the tolerance, accepts it like any other cell.
+- A cell that still fails to converge gives way to a higher-numbered one that accepts the point. Failure to converge is reported when no cell accepts it.
 - A position between 0.9 and 1 tolerance from a curved, thin or collapsed cell may be either accepted or outside, since deciding at exactly the tolerance could take any amount of work. So an `:outside` candidate may be at 0.9 to 1 tolerance. A nearer position is never outside.
-- With the default options, a position beside an ordinary twisted cell is inside or outside, however near it is to the edge of the tolerance. A finer tolerance may leave a band there that fails to converge.
+- A tolerance that's finer than the default may leave a band just beyond it that fails to converge.
 - Of equally near candidates, the lowest-numbered is returned. Distances count as equal if they differ only by rounding, and by no more than the tolerance. From so far off that rounding hides the tolerance, any of them may be.
 - A point that no cell uses isn't checked, and doesn't affect the default tolerance.
 - A tolerance has to be from 1e-150 to 1e50, and `max_iterations` at least 1.

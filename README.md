@@ -33,7 +33,7 @@ That prints `cell 0, pressure 22.5`. `stet run demo/main.stet` probes a mesh wit
 |-|-|
 | `:inside(location)` | This is the lowest-numbered cell that accepts the position. |
 | `:outside(nearest)` | Every cell was ruled out. `nearest` is the nearest location found, or none if the mesh has no cells. |
-| `:not_converged(candidate)` | No cell accepted the position, but some couldn't rule it out. `candidate` is the nearest location found in those. |
+| `:not_converged(candidate)` | No cell accepted the position, but some couldn't rule it out. `candidate` is the nearest location found in those, and is farther off than the tolerance. |
 
 A `Location` has the `cell`, the `local` coordinates, the `weights`, and the `distance` from the position to the point that they describe. The weights are in the order of `mesh.cells[cell].corners()`, and never extrapolate beyond the cell.
 
@@ -61,7 +61,7 @@ Pass them as in `cellfind.Options { tolerance: 1e-6 }`.
 A tolerance that you give is kept as given. If it's finer than the default, positions in a thin band just beyond it may be `:not_converged`. Beside a twisted cell, that band appears at tolerances under about 2e-12 of the cell's width, and is up to about 2e-13 of that width thick. Under about 1e-15 of a cell's coordinates, its own points may not converge either.
 
 ## How it works
-A tree of bounding boxes narrows the candidates, and Newton's method inverts each one's mapping, with its steps kept within the cell. Stopping short of a point doesn't show that it's outside. So a cell is only ruled out once a plane separates the point from each of its pieces, and it's halved until that happens or a piece reaches the point. A cell that runs out of iterations first, or has 2,000 pieces waiting, has failed to converge. That can happen beside a cell that's folded or sheared almost flat, or with a tolerance that's finer than the default.
+A tree of bounding boxes narrows the candidates, and Newton's method inverts each one's mapping, with its steps kept within the cell. Stopping short of a point doesn't show that it's outside. So a cell is only ruled out once a plane separates the point from each of its pieces, and it's halved until that happens or a piece reaches the point. A cell that runs out of iterations first, or has 2,000 pieces waiting, still accepts the point if its candidate is within the tolerance. Otherwise it has failed to converge. That can happen beside a cell that's folded or sheared almost flat, or with a tolerance that's finer than the default.
 
 A cell's candidate is found by halving too, until planes show that no piece is 0.1% nearer, or the iterations run out.
 
@@ -81,6 +81,7 @@ These take floating-point rounding into account, and hold for as long as memory 
 - A hint never changes what `locate` returns, even where cells overlap or the hint names no cell.
 - The outcome is `:outside` only if all of those cells ruled the position out. It has a candidate unless the mesh has no cells.
 - If none accepted the position and one failed to converge, it's `:not_converged`. No other unconverged cell found a point that's nearer than the candidate by more than the tolerance, and no lower-numbered one found a point as near.
+- A `:not_converged` candidate is farther off than the tolerance. So is that of any unconverged cell that gave way to another.
 - `blend` returns the sum of each weight times the value at its corner.
 
 **For coordinates up to 1e24 and tolerances from 1e-24 to 1e24,** since the prover can't follow rounding much beyond those:
@@ -93,7 +94,7 @@ A cell's points are those that src/interpolation.stet interpolates between its c
 **Checked on every call:** a cell accepts a position only after blending its corners by the weights, and finding the result within the tolerance.
 
 **Only tested,** on warped, folded, collapsed and very thin cells:
-- Newton's method converges, so that a cell accepts its own points and rules out the others. In cells that are folded by joining corners, a few points in a million need more than the default iterations. That rises to a few in a hundred in a pyramid that's flattened onto a twisted base, and it's a few in ten thousand in a needle that's a billion times as long as it's wide. The proofs would allow `:not_converged` for any position in a cell's box.
+- Newton's method converges, so that a cell accepts its own points and rules out the others. In cells that are folded by joining corners, up to a few points in a million need more than the default iterations. That can rise to a few in a hundred in a pyramid that's flattened onto a twisted base, and to a few in ten thousand in a needle that's a billion times as long as it's wide. The proofs would allow `:not_converged` for any position in a cell's box, so long as its candidate is beyond the tolerance.
 - With the default options, a position beside an ordinary twisted cell is `:inside` or `:outside`, however near it is to the edge of the tolerance.
 - A point of a cell is never outside at sizes beyond those above, or with a tolerance finer than rounding.
 - An outside position's candidate is under 0.1% farther off than the mesh's nearest point, apart from rounding. A cell that's folded almost flat can run out of iterations first, and nothing reports that, though it does no worse than its nearest corner.

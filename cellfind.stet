@@ -40,7 +40,8 @@ pub data Options {
   tolerance: F64? = none,
 
   // A cell that hasn't accepted or ruled out a point after this many iterations of Newton's method
-  // has failed to converge. Most take under five, but thin, twisted ones can take hundreds.
+  // has failed to converge, unless its candidate is within the tolerance. Most take under five, but
+  // thin, twisted ones can take hundreds.
   max_iterations: Int = 2000,
 }
 
@@ -93,7 +94,7 @@ pub type Outcome =
   // found, which is none only if the mesh has no cells.
   | outside(Location?)
   // No cell accepted the position, but some couldn't rule it out, so it may be in the mesh. This is
-  // the nearest point that was found in those cells.
+  // the nearest point that was found in those cells, and it's farther off than the tolerance.
   | not_converged(Location)
 
 pub type Mesh {
@@ -107,7 +108,7 @@ pub type Mesh {
   claim min_tolerance <= @tolerance <= max_coordinate
   claim 0.0 <= @largest_coordinate <= max_coordinate
   claim @max_iterations >= 1
-  claim every cell in @cells { has_corners(@points, cell) }
+  claim every cell in @cells { is_usable(@points, cell) }
   claim @tree.box_count() == @cells.size
   // The tree has each cell's bounding box, under that cell's number.
   claim every cell: Int {

@@ -55,6 +55,8 @@ fn Mesh.box_has(self, cell: Int, position: Point) -> Bool {
 }
 
 fn Mesh.outcome(self, scan: Scan, position: Point) -> Outcome {
+  proved require is_in_range(position)
+
   claim if @is_right_scan(scan, position, @cells.size) { @is_right(result, position) }
   claim if @is_true_scan(scan, position, @cells.size) { @is_true_to_cells(result, position) }
 
@@ -130,11 +132,21 @@ fn Mesh.geometry(self, cell: Int) -> Geometry {
   Geometry.of(@cells[cell], @points)
 }
 
+// The search for a cell's candidate takes another path, and can reach a position that the first
+// search left undecided. The cell then accepts it.
 fn Mesh.verdict(self, cell: Int, position: Point) -> Verdict {
   claim if result is :outside { 0 <= cell < @cells.size and @is_clear_of(cell, position) }
+  claim if result is :not_converged and is_in_range(position) {
+    @nearest_in(cell, position, F64.infinity()).distance > @tolerance
+  }
 
   prove if 0 <= cell < @cells.size { identical(@geometry(cell).used_corners(), @corners_of(cell)) }
-  @geometry(cell).verdict(position, @tolerance, @max_iterations)
+  verdict = @geometry(cell).verdict(position, @tolerance, @max_iterations)
+  if verdict is not :not_converged { return verdict }
+
+  candidate = @nearest_in(cell, position, F64.infinity())
+  proof @distance_is_a_number(candidate, position)
+  if candidate.distance <= @tolerance { :accepts(candidate.local) } else { :not_converged }
 }
 
 fn Mesh.location(self, cell: Int, local: Point, position: Point) -> Location {
@@ -276,6 +288,31 @@ spec fn Mesh.describes(self, location: Location, position: Point) -> Bool {
       location.distance,
       (weighted_point(location.weights, corners, corners.size) - position).length(),
     )
+}
+
+// NaN would be neither within the tolerance nor beyond it.
+proof fn Mesh.distance_is_a_number(self, location: Location, position: Point) {
+  require @describes(location, position)
+
+  claim if is_in_range(position) { location.distance >= 0.0 }
+
+  if not is_in_range(position) { return }
+  corners = @corners_of(location.cell)
+  prove every weight in location.weights { 0.0 <= weight <= 2.0 }
+  prove every corner in corners { is_in_range(corner) }
+  blend_is_finite(location.weights, interpolation.along(0, corners), corners.size)
+  blend_is_finite(location.weights, interpolation.along(1, corners), corners.size)
+  blend_is_finite(location.weights, interpolation.along(2, corners), corners.size)
+}
+
+proof fn blend_is_finite(weights: [F64], values: [F64], count: Int) {
+  require 0 <= count <= shape.max_corners, count <= weights.size, count <= values.size
+  require every weight in weights { 0.0 <= weight <= 2.0 }
+  require every value in values { value.abs() <= max_coordinate }
+
+  claim weighted_sum(weights, values, count).abs() <= F64(count) * 3.0 * max_coordinate
+
+  if count > 0 { blend_is_finite(weights, values, count - 1) }
 }
 
 spec fn Mesh.corners_of(self, cell: Int) -> [Point] {
