@@ -376,6 +376,36 @@ test "beside a blunt triangle, the candidate is on the near side and not the rep
     and near.distance.is_near(0.25, 1e-14)
 }
 
+test "beside a long, skewed wedge, the candidate is within 0.1% of the nearest point" {
+  mesh = lone_cell([
+    vec3(220.0, -1.0, 0.0),
+    vec3(952.0, 0.0, -1.0),
+    vec3(1036.0, 5.0, -1.0),
+    vec3(110.0, 0.0, 5.0),
+    vec3(1002.0, 0.0, 6.0),
+    vec3(955.0, 5.0, 6.0),
+  ])
+
+  expect mesh.locate(vec3(995.9, 0.7, 5.9)) is :outside(some(near))
+    and near.cell == 0
+    and 0.09067 <= near.distance <= 0.09077
+}
+
+// Each position is a known way from a point of the cell, so the nearest point is no farther off. A
+// needle's can take hundreds of iterations to find, so this fails if the mesh cuts the search
+// short.
+test "no point of a needle is 0.1% nearer than its candidate" (kind: shape.Shape, seed: u32) {
+  var rng = random.new(seed)
+  for _ in 0..50 {
+    corners = warped_corners(edit rng, kind, 0.2).map(corner => corner.times(vec3(1e3, 5.0, 5.0)))
+    mesh = lone_cell(corners)
+    nudge = random_offset(edit rng, 0.1)
+    position = plain_position(corners, random_local(edit rng, kind)) + nudge
+    expect mesh.locate(position) is :inside(near) | :outside(some(near))
+      and near.distance <= 1.001 * nudge.length()
+  }
+}
+
 test "of equally near cells, the candidate is the lowest-numbered" {
   cells: List<Cell> = [:quad([0, 1, 2, 3]), :quad([4, 5, 6, 7])]
   mesh = Mesh(unit_cube().points, each(cells, cells.reversed()))
