@@ -11,6 +11,9 @@ None.
 5. I'm never told that a point is outside when it's in a cell, or when the search failed to converge.
 6. When I'm told that the search didn't converge, its candidate is farther off than the tolerance.
 7. With the default options, a position beside an ordinary twisted cell is inside or outside, however near it is to the edge of the tolerance.
+8. A transfer's reach never changes the answer for a position that's inside, and nothing is snapped from beyond the reach.
+9. I'm never told that a position is missed when a cell comes within 0.9 of the reach, however warped the cell is and however few the iterations.
+10. A transferred value never leaves the range of the finite corner values that it was blended from.
 
 ## Other rules
 - The tolerance is a distance in the mesh's units, and not a margin on local coordinates.
@@ -22,5 +25,10 @@ None.
 - Of equally near candidates, the lowest-numbered is returned. Distances count as equal if they differ only by rounding, and by no more than the tolerance. From so far off that rounding hides the tolerance, any of them may be.
 - A point that no cell uses isn't checked, and doesn't affect the default tolerance.
 - A tolerance has to be from 1e-150 to 1e50, and `max_iterations` at least 1.
-- One bad position fails the whole of `locate_all`, with a `BadPosition` that holds it.
+- One bad position fails the whole of `locate_all` or of a transfer, with a `BadPosition` that holds it. A bad reach is reported first.
 - `blend` panics unless it's given one value for each point, and a location that fits the mesh.
+- An outside position is snapped to `locate`'s candidate whenever that's within the reach, unless the reach is 0. If the candidate is beyond it, the position may still be snapped to another point that's within it.
+- A position between 0.9 and 1 reach from the mesh may be either snapped or missed, if `locate`'s candidate is beyond the reach.
+- An outside position that can be neither snapped nor shown to be missed is not converged, and has `locate`'s candidate. That never happens with a reach that's no more than the tolerance, or beside ordinary twisted cells with the default options.
+- A field at the points has values for every point, even one that no cell uses.
+- A NaN or an infinity at any corner of a position's cell makes that component NaN, whatever its weight. On the cells, they're passed on unchanged.
