@@ -3,7 +3,7 @@
 
 pub module
 
-part search
+part search, snap, transfer
 
 import vectors { Axis }
 import ./src/box_tree { BoxTree }

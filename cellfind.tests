@@ -36,6 +36,15 @@ const flat_pyramid: List<Point> = [
   vec3(4.96, 3.72, 0.0),
 ]
 
+const long_wedge: List<Point> = [
+  vec3(220.0, -1.0, 0.0),
+  vec3(952.0, 0.0, -1.0),
+  vec3(1036.0, 5.0, -1.0),
+  vec3(110.0, 0.0, 5.0),
+  vec3(1002.0, 0.0, 6.0),
+  vec3(955.0, 5.0, 6.0),
+]
+
 // Returns a block of bricks and pairs of wedges, with quadrilaterals on some of the bricks' faces.
 // Each point is moved by up to `warp` along each axis, and the cells are numbered at random.
 fn mixed_mesh(edit rng: Rng, warp: F64, options: Options = Options {}) -> Mesh {
@@ -377,16 +386,7 @@ test "beside a blunt triangle, the candidate is on the near side and not the rep
 }
 
 test "beside a long, skewed wedge, the candidate is within 0.1% of the nearest point" {
-  mesh = lone_cell([
-    vec3(220.0, -1.0, 0.0),
-    vec3(952.0, 0.0, -1.0),
-    vec3(1036.0, 5.0, -1.0),
-    vec3(110.0, 0.0, 5.0),
-    vec3(1002.0, 0.0, 6.0),
-    vec3(955.0, 5.0, 6.0),
-  ])
-
-  expect mesh.locate(vec3(995.9, 0.7, 5.9)) is :outside(some(near))
+  expect lone_cell(long_wedge).locate(vec3(995.9, 0.7, 5.9)) is :outside(some(near))
     and near.cell == 0
     and 0.09067 <= near.distance <= 0.09077
 }
@@ -605,4 +605,187 @@ test "options that are out of range are refused" {
   tolerance = each(0.0, -1.0, 9e-151, 1.1e50, F64.nan(), F64.infinity())
   expect unit_cube(Options { tolerance }) fails :bad_tolerance
   expect unit_cube(Options { max_iterations: 0 }) fails :bad_max_iterations
+}
+
+fn strip() -> Mesh {
+  points = [(0.0, 0.0), (2.0, 0.0), (2.0, 2.0), (0.0, 2.0), (4.0, 0.0), (4.0, 2.0)]
+  Mesh(points.map(((x, y)) => vec3(x, y, 0.0)), [:quad([0, 1, 2, 3]), :quad([1, 4, 5, 2])])
+}
+
+const five_positions: List<Point> = [
+  vec3(1.0, 1.0, 0.0),
+  vec3(2.25, 1.0, 0.0),
+  vec3(2.25, 0.5, 0.25),
+  vec3(2.0, 2.5, 0.0),
+  vec3(4.375, 2.375, 0.0),
+]
+
+fn Mesh.placement(self, position: Point, reach: F64) -> Placement {
+  Transfer(self, [position], reach).outcomes[0]
+}
+
+// Expects what a transfer promises, given what `locate` says of the position.
+fn Mesh.expect_placed(self, placement: Placement, position: Point, reach: F64) {
+  match @locate(position) {
+    :inside(found) => expect placement == :inside(found)
+    :not_converged(best) => expect placement == :not_converged(best)
+    :outside(some(near)) if reach > 0.0 and near.distance <= reach => {
+      expect placement == :snapped(near)
+    }
+    :outside(some(near)) if reach > 0.0 and placement is :snapped(found) => {
+      expect found.distance <= reach < near.distance
+      @expect_consistent(found, position)
+    }
+    :outside(some(near)) if reach > @tolerance => {
+      expect placement == :missed or placement == :not_converged(near)
+    }
+    :outside(_) => expect placement == :missed
+  }
+}
+
+test "a transfer snaps the positions that are outside by up to its reach" {
+  transfer = Transfer(strip(), five_positions, 0.5)
+  expect transfer.outcomes[0] is :inside(first) and first.cell == 0
+  expect transfer.outcomes[1] is :inside(second) and second.cell == 1
+  expect transfer.outcomes[2] is :snapped(third)
+    and (third.cell, third.local, third.distance) == (1, vec3(0.125, 0.25, 0.0), 0.25)
+  expect transfer.outcomes[3] is :snapped(fourth) and (fourth.cell, fourth.distance) == (0, 0.5)
+  expect transfer.outcomes[4] == :missed
+  expect transfer.counts == Counts { inside: 2, snapped: 2, missed: 1, not_converged: 0 }
+  expect transfer.greatest_snap == 0.5
+}
+
+test "with a reach of 0, every outside position is missed" {
+  transfer = Transfer(strip(), five_positions, 0.0)
+  expect transfer.outcomes[..2] == Transfer(strip(), five_positions, 0.5).outcomes[..2]
+  expect transfer.outcomes[2..] == [:missed, :missed, :missed]
+  expect transfer.counts == Counts { inside: 2, missed: 3 }
+  expect transfer.greatest_snap == 0.0
+}
+
+test "a position that didn't converge isn't snapped, however near its candidate is" {
+  mesh = lone_cell(twisted_brick, Options { max_iterations: 1 })
+  transfer = Transfer(mesh, [vec3(0.5, 0.5, 0.5)], 10.0)
+  expect transfer.outcomes[0] is :not_converged(best)
+    and mesh.locate(vec3(0.5, 0.5, 0.5)) == :not_converged(best)
+    and best.distance.is_near(0.0536, 5e-5)
+  expect transfer.counts == Counts { not_converged: 1 } and transfer.greatest_snap == 0.0
+}
+
+test "beside a long wedge, a poor candidate doesn't make a position missed" {
+  position = vec3(990.0, 1.0, 6.25)
+  expect lone_cell(long_wedge).placement(position, 1.0) is :snapped(found)
+    and 0.2529 <= found.distance <= 0.2532
+  expect lone_cell(long_wedge).placement(position, 0.2) == :missed
+
+  hurried = lone_cell(long_wedge, Options { max_iterations: 64 })
+  expect hurried.locate(position) is :outside(some(near)) and near.distance.is_near(4.47, 0.005)
+  expect hurried.placement(position, 1.0) is not :missed
+  hurried.expect_placed(hurried.placement(position, 1.0), position, 1.0)
+}
+
+test "a transfer refuses a reach or a position that's out of range" {
+  reach = each(-1.0, F64.nan(), F64.infinity(), 2e50)
+  expect Transfer(strip(), five_positions, reach) fails BadReach { .. }
+  expect Transfer(strip(), [], reach) fails BadReach { .. }
+
+  positions = five_positions + [vec3(F64.nan(), 0.0, 0.0)]
+  expect Transfer(strip(), positions, 0.5) fails BadPosition { .. }
+  expect Transfer(strip(), positions, reach) fails BadReach { .. }
+}
+
+test "a transfer may have no positions, no cells or the greatest reach" {
+  empty = Transfer(strip(), [], 0.5)
+  expect empty.outcomes.is_empty() and empty.counts == Counts {} and empty.greatest_snap == 0.0
+  expect Mesh([], []).placement(Point.zero(), 1e50) == :missed
+  expect strip().placement(vec3(0.0, 0.0, 1e50), 1e50) is :snapped(_)
+  expect strip().placement(vec3(0.0, 1e50, 1e50), 1e50) == :missed
+}
+
+test "a transfer agrees with locate, whatever the reach and the options" (seed: u32) {
+  var rng = random.new(seed)
+  options = Options {
+    tolerance: F64(1).ldexp(-rng.between(2, 36)),
+    max_iterations: if rng.chance(0.5) { 2000 } else { rng.between(1, 8) },
+  }
+
+  mesh = mixed_mesh(edit rng, 0.5 * rng.float(), options)
+  positions = List.filled_by(8, _ => vec3(1.5, 1.5, 1.5) + random_offset(edit rng, 2.5))
+  for reach in [0.0, 1e-200, mesh.tolerance, rng.float(), 1e50] {
+    outcomes = Transfer(mesh, positions, reach).outcomes
+    expect outcomes.size == positions.size
+    for at, position in positions { mesh.expect_placed(outcomes[at], position, reach) }
+  }
+}
+
+// Far from the origin, rounding can put a candidate much nearer than its cell really is.
+test "a candidate at exactly the reach is snapped to, wherever the mesh is" (seed: u32) {
+  var rng = random.new(seed)
+  for warp in [0.0, 0.15] {
+    block = mixed_mesh(edit rng, warp)
+    shift = random_offset(edit rng, F64(1).ldexp(rng.below(50)))
+    mesh = Mesh(block.points.map(point => point + shift), block.cells, Options { tolerance: 1e-9 })
+    for _ in 0..10 {
+      nudge = random_offset(edit rng, F64(1).ldexp(-rng.below(30)))
+      position = mesh.random_probe(edit rng).position + nudge
+      :outside(some(near)) = mesh.locate(position) else continue
+      mesh.expect_placed(mesh.placement(position, near.distance), position, near.distance)
+    }
+  }
+}
+
+// Each position is a known way from a point of the mesh, so this doesn't rely on any search.
+test "a position within 0.9 of the reach is never missed" (seed: u32) {
+  var rng = random.new(seed)
+  for max_iterations in [1, 2, 5, 20, 2000] {
+    block = mixed_mesh(edit rng, 0.6)
+    scale = if rng.chance(0.5) { vec3(1.0, 1.0, 1.0) } else { vec3(200.0, 1.0, 1.0) }
+    points = block.points.map(point => point.times(scale))
+    mesh = Mesh(points, block.cells[..3], Options { max_iterations })
+    for _ in 0..10 {
+      reach = F64(1).ldexp(rng.between(-10, 3))
+      nudge = random_offset(edit rng, 1.0).normalize_or_zero() * (0.899 * reach)
+      position = mesh.random_probe(edit rng).position + nudge
+      placement = mesh.placement(position, reach)
+      expect placement is not :missed
+      mesh.expect_placed(placement, position, reach)
+    }
+  }
+}
+
+test "if a hurried candidate is beyond the reach, a position may be snapped or unconverged" {
+  var rng = random.new(2), snapped = 0, unconverged = 0
+  for _ in 0..4000 {
+    scale = if rng.chance(0.5) { vec3(1.0, 1.0, 1.0) } else { vec3(200.0, 1.0, 1.0) }
+    corners = warped_corners(edit rng, :brick, 0.6).map(corner => corner.times(scale))
+    mesh = lone_cell(corners, Options { max_iterations: rng.between(1, 64) })
+    position = random_offset(edit rng, 2.0).times(scale)
+    :outside(some(near)) = mesh.locate(position) else continue
+    placement = mesh.placement(position, 0.99 * near.distance)
+    mesh.expect_placed(placement, position, 0.99 * near.distance)
+    if placement is :snapped(_) { snapped += 1 }
+    if placement is :not_converged(_) { unconverged += 1 }
+  }
+
+  expect snapped > 0 and unconverged > 0
+}
+
+test "beside a twisted cell, every position is decided at any reach" (
+  kind: shape.Shape,
+  seed: u32,
+) {
+  var rng = random.new(seed)
+  for shift in [0.0, 1e4] {
+    center = random_offset(edit rng, shift)
+    corners = warped_corners(edit rng, kind, 0.25).map(corner => center + corner)
+    mesh = lone_cell(corners)
+    for _ in 0..10 {
+      nudge = random_offset(edit rng, mesh.tolerance.ldexp(rng.below(44)))
+      position = plain_position(corners, random_local(edit rng, kind)) + nudge
+      :outside(some(near)) = mesh.locate(position) else continue
+      for share in [0.5, 0.89, 0.9, 0.95, 0.999, 1.0 - 1e-15, 1.0, 1.109, 1.11, 1.112] {
+        expect mesh.placement(position, share * near.distance) is :snapped(_) | :missed
+      }
+    }
+  }
 }

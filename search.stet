@@ -63,11 +63,14 @@ fn Mesh.outcome(self, scan: Scan, position: Point) -> Outcome {
   match scan {
     :accepted(cell, local) => :inside(@location(cell, local, position))
     :undecided(cells) => {
-      candidates = cells.map(cell => @nearest_in(cell, position, F64.infinity()))
-      best = @nearest_of(candidates) else return :outside(@nearest(position))
+      best = @nearest_among(cells, position) else return :outside(@nearest(position))
       :not_converged(best)
     }
   }
+}
+
+fn Mesh.nearest_among(self, cells: [Int], position: Point) -> Location? {
+  @nearest_of(cells.map(cell => @nearest_in(cell, position, F64.infinity())))
 }
 
 fn Mesh.nearest(self, position: Point) -> Location? {

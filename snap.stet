@@ -1,0 +1,84 @@
+// How a mesh decides whether an outside position is within a transfer's reach.
+
+part of cellfind
+
+// What rounding may take off a candidate's distance, as a share of the position's coordinates. Each
+// cell allows for the rest, which grows with its distance from the position.
+const slack_share = 64.0 * F64.epsilon()
+
+// A cell that's ruled out is only known to be over 0.9 of a distance away. This makes up for that.
+const widening = 1.12
+
+fn Mesh.place_all(self, positions: [Point], reach: F64) -> List<Placement> fails BadPosition {
+  var outcomes = List<Placement>(), last_cell: Int? = none
+  for position in positions {
+    if not is_in_range(position) { fail BadPosition { position } }
+    outcome = @place(position, reach, last_cell)
+    if outcome is :inside(found) { last_cell = found.cell }
+    outcomes.push(outcome)
+  }
+
+  outcomes
+}
+
+// This is `locate`, until the position is known to be outside.
+fn Mesh.place(self, position: Point, reach: F64, hint: Int?) -> Placement {
+  match @scan_from(hint, position) {
+    :accepted(cell, local) => :inside(@location(cell, local, position))
+    :undecided(cells) => {
+      best = @nearest_among(cells, position) else return @snap(position, reach)
+      :not_converged(best)
+    }
+  }
+}
+
+// Places a position that's outside. Its candidate can take thousands of times as long to find as an
+// inside position does, so that's skipped if it couldn't be within the reach.
+fn Mesh.snap(self, position: Point, reach: F64) -> Placement {
+  if reach == 0.0 or @is_far_from(position, widened(reach, position)) { return :missed }
+
+  // This search isn't cut short at the reach, since that could change which point it finds.
+  candidate = @nearest(position) else return :missed
+  if candidate.distance <= reach { return :snapped(candidate) }
+
+  // Being outside already shows that every cell is over 0.9 of the tolerance away.
+  if reach <= @tolerance { return :missed }
+  @snap_or_rule_out(position, reach) else :not_converged(candidate)
+}
+
+// A cell that's ruled out at this distance can't have a candidate within the reach.
+fn widened(reach: F64, position: Point) -> F64 {
+  widening * (reach + slack_share * position.max_abs_component())
+}
+
+// Says whether every cell can be shown to be over 0.9 of `distance` from the position.
+fn Mesh.is_far_from(self, position: Point, distance: F64) -> Bool {
+  var walk = @tree.nearest_first(position)
+  while walk.next_within(distance) is some(cell) {
+    decreases walk.work_left()
+
+    if @geometry(cell).verdict(position, distance, @max_iterations) is not :outside { return false }
+  }
+
+  true
+}
+
+// A candidate that's beyond the reach shows nothing, since its search may have run out of
+// iterations. So this asks each cell to accept the position or rule it out, with the reach for a
+// tolerance. It returns none if no cell accepts it and one is undecided.
+fn Mesh.snap_or_rule_out(self, position: Point, reach: F64) -> Placement? {
+  var within = List<Location>(), is_decided = true
+  var walk = @tree.nearest_first(position)
+  while walk.next_within(reach) is some(cell) {
+    decreases walk.work_left()
+
+    match @geometry(cell).verdict(position, reach, @max_iterations) {
+      :accepts(local) => within.push(@location(cell, local, position))
+      :not_converged => is_decided = false
+      :outside => {}
+    }
+  }
+
+  if @nearest_of(within) is some(found) { return :snapped(found) }
+  if is_decided { :missed } else { none }
+}
