@@ -670,6 +670,8 @@ test "a position that didn't converge isn't snapped, however near its candidate 
     and mesh.locate(vec3(0.5, 0.5, 0.5)) == :not_converged(best)
     and best.distance.is_near(0.0536, 5e-5)
   expect transfer.counts == Counts { not_converged: 1 } and transfer.greatest_snap == 0.0
+  expect transfer.apply(Field { site: :points, values: List.filled(8, 1.0) }, -1.0) == [-1.0]
+  expect transfer.apply(Field { site: :cells, values: [1.0] }, -1.0) == [-1.0]
 }
 
 test "beside a long wedge, a poor candidate doesn't make a position missed" {
@@ -697,6 +699,7 @@ test "a transfer refuses a reach or a position that's out of range" {
 test "a transfer may have no positions, no cells or the greatest reach" {
   empty = Transfer(strip(), [], 0.5)
   expect empty.outcomes.is_empty() and empty.counts == Counts {} and empty.greatest_snap == 0.0
+  expect empty.apply(Field { site: :points, values: List.filled(6, 1.0) }, 0.0).is_empty()
   expect Mesh([], []).placement(Point.zero(), 1e50) == :missed
   expect strip().placement(vec3(0.0, 0.0, 1e50), 1e50) is :snapped(_)
   expect strip().placement(vec3(0.0, 1e50, 1e50), 1e50) == :missed
@@ -788,4 +791,131 @@ test "beside a twisted cell, every position is decided at any reach" (
       }
     }
   }
+}
+
+// NaN is only expected where it's given.
+fn expect_values(values: [F64], expected: [F64]) {
+  expect values.size == expected.size
+  for at, value in values {
+    expect if expected[at].is_nan() { value.is_nan() } else { value.is_near(expected[at], 1e-12) }
+  }
+}
+
+test "a field at the points is blended, one component at a time" {
+  transfer = Transfer(strip(), five_positions, 0.5)
+  var values = [0.0, 1.0, 20.0, 1.0, 40.0, 1.0, 20.0, 1.0, 40.0, 5.0, 60.0, 5.0]
+  expect_values(transfer.apply(Field { site: :points, components: 2, values }, -1.0), [
+    20.0, 1.0, 32.5, 1.5, 27.5, 1.5, 40.0, 1.0, -1.0, -1.0,
+  ])
+
+  values[9] = each(F64.nan(), F64.infinity(), -F64.infinity())
+  expect_values(transfer.apply(Field { site: :points, components: 2, values }, -1.0), [
+    20.0,
+    1.0,
+    32.5,
+    F64.nan(),
+    27.5,
+    F64.nan(),
+    40.0,
+    1.0,
+    -1.0,
+    -1.0,
+  ])
+}
+
+test "a corner that isn't finite gives NaN, even with a weight of zero" {
+  values = [1.0, 1.0, each(F64.nan(), F64.infinity()), 1.0, 1.0, 1.0]
+  transfer = Transfer(strip(), [Point.zero()], 0.0)
+  expect transfer.outcomes[0] is :inside(found) and found.weights[2] == 0.0
+  expect_values(transfer.apply(Field { site: :points, values }, -1.0), [F64.nan()])
+}
+
+test "a field on the cells is passed on unchanged" {
+  transfer = Transfer(strip(), five_positions, 0.5)
+  moved = transfer.apply(Field { site: :cells, values: [7.0, 9.0] }, -1.0)
+  expect moved == [7.0, 9.0, 9.0, 7.0, -1.0]
+
+  (far, nan) = (F64.infinity(), F64.nan())
+  odd = transfer.apply(Field { site: :cells, components: 2, values: [-0.0, far, nan, 9.0] }, nan)
+  expect odd.map(value => value.bits())
+    == [-0.0, far, nan, 9.0, nan, 9.0, -0.0, far, nan, nan].map(value => value.bits())
+}
+
+test "a field of ones transfers to exactly 1, though `blend` rounds it" {
+  (mesh, ones) = (lone_cell(twisted_brick), List.filled(8, 1.0))
+  positions = [vec3(0.3, 0.3, 0.1), Point.zero()]
+  transfer = Transfer(mesh, positions, 0.0)
+  expect transfer.apply(Field { site: :points, values: ones }, -1.0) == [1.0, 1.0]
+  expect mesh.locate(positions[0]) is :inside(found)
+    and mesh.blend(found, ones) == 1.0000000000000002
+  expect mesh.locate(positions[1]) is :inside(found)
+    and mesh.blend(found, ones) == 0.9999999999999998
+}
+
+test "a transferred value is the blend, kept within its corners' range" (seed: u32) {
+  var rng = random.new(seed)
+  mesh = mixed_mesh(edit rng, 0.3)
+  positions = List.filled_by(20, _ => vec3(1.5, 1.5, 1.5) + random_offset(edit rng, 2.0))
+  transfer = Transfer(mesh, positions, 0.3)
+
+  // The last three are where a blend overflows or underflows.
+  columns = [
+    mesh.points.map(_ => rng.float() - 0.5),
+    mesh.points.map(_ => 1.0 - F64(rng.below(2)) * F64.epsilon()),
+    mesh.points.map(_ => F64.max_value()),
+    mesh.points.map(_ => F64(rng.between(-1, 1)) * F64.max_value()),
+    mesh.points.map(_ => 5e-324),
+  ]
+
+  values = List.filled_by(5 * mesh.points.size, i => columns[i % 5][i / 5])
+  moved = transfer.apply(Field { site: :points, components: 5, values }, -7.0)
+  expect moved.size == 5 * positions.size
+  for at, value in moved {
+    if transfer.outcomes[at / 5] is :inside(found) | :snapped(found) {
+      corners = mesh.cells[found.cell].corners().map(point => columns[at % 5][point]).sorted()
+      (least, greatest) = (corners[0], corners[corners.size - 1])
+      blended = mesh.blend(found, columns[at % 5])
+      expect least <= value <= greatest
+      expect value == max(least, min(blended, greatest))
+    } else {
+      expect value == -7.0
+    }
+  }
+}
+
+test "a field that doesn't fit the mesh is refused" {
+  transfer = Transfer(strip(), five_positions[..each(0, 5)], 0.5)
+  values = List.filled(13, 1.0)
+  expect transfer.apply(Field { site: :points, values: values[..5] }, 0.0) fails :wrong_size(
+    :points,
+    6,
+    1,
+    5,
+  )
+  expect transfer.apply(Field { site: :cells, values: values[..6] }, 0.0) fails :wrong_size(
+    :cells,
+    2,
+    1,
+    6,
+  )
+  expect transfer.apply(Field { site: :points, components: 2, values }, 0.0) fails :wrong_size(
+    :points,
+    6,
+    2,
+    13,
+  )
+  expect transfer.apply(
+    Field { site: :points, components: Int.max_value(), values: [] },
+    0.0,
+  ) fails :wrong_size(:points, 6, _, 0)
+
+  components = each(0, -1, Int.min_value())
+  expect transfer.apply(Field { site: :cells, components, values: [] }, 0.0) fails :no_components(_)
+}
+
+test "a transfer's errors say what was expected" {
+  expect "{FieldError.wrong_size(:points, 6, 3, 5)}"
+    == "expected 3 values for each of the mesh's 6 points, but got 5 in all"
+  expect "{FieldError.no_components(0)}" == "expected a field of at least 1 component, but got 0"
+  expect "{BadReach { reach: -1.0 }}" == "the reach is -1, and has to be from 0 to {max_coordinate}"
 }
