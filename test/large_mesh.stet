@@ -1,7 +1,7 @@
 // Probes two meshes of a million cells, checks every answer, and prints how long each kind of query
 // takes. One is a twisted block, and the other a curved boundary layer of very thin cells.
 
-import cellfind { Cell, Mesh, Outcome, Point }
+import cellfind { Cell, Field, Mesh, Outcome, Point, Transfer }
 import random { Rng }
 import vectors { vec3 }
 
@@ -74,6 +74,36 @@ fn time(name: Str, mesh: Mesh, probes: [Probe]) {
   plain_time = micros_each(middle - start, probes.size)
   hinted_time = micros_each(end - middle, probes.size)
   Console.print("  {name}: {plain_time} us each, or {hinted_time} with hints")
+  for reach in [1e-3, cellfind.max_coordinate] { time_transfer(mesh, positions, hinted, reach) }
+}
+
+fn time_transfer(mesh: Mesh, positions: [Point], located: [Outcome], reach: F64) {
+  // The field is each point's own coordinates.
+  values = mesh.points.flat_map(point => [point.x, point.y, point.z])
+  start = Clock.monotonic()
+  transfer = Transfer(mesh, positions, reach)
+  middle = Clock.monotonic()
+  moved = transfer.apply(Field { site: :points, components: 3, values }, F64.nan())
+  end = Clock.monotonic()
+
+  for at, position in positions {
+    gap = (vec3(moved[3 * at], moved[3 * at + 1], moved[3 * at + 2]) - position).length()
+    is_right = match (located[at], transfer.outcomes[at]) {
+      (:inside(found), :inside(placed)) => placed == found and gap <= mesh.tolerance
+      (:outside(some(near)), :snapped(placed)) =>
+        placed == near and near.distance <= reach and gap.is_near(near.distance, 1e-12)
+      (:outside(some(near)), :missed) => near.distance > reach and gap.is_nan()
+      else => false
+    }
+
+    if not is_right { panic("a position was transferred wrongly") }
+  }
+
+  placing = micros_each(middle - start, positions.size)
+  applying = micros_each(end - middle, positions.size)
+  Console.print(
+    "    within {reach}: {placing} us to transfer, and {applying} to apply 3 components"
+  )
 }
 
 fn is_expected(outcome: Outcome, probe: Probe) -> Bool {
