@@ -10,6 +10,12 @@ const slack_share = 64.0 * F64.epsilon()
 const widening = 1.12
 
 fn Mesh.place_all(self, positions: [Point], reach: F64) -> List<Placement> fails BadPosition {
+  claim fails == positions.any(position => not is_in_range(position))
+  claim if succeeds {
+    result.size == positions.size
+      and every at, position in positions { @is_placed(result[at], position, reach) }
+  }
+
   var outcomes = List<Placement>(), last_cell: Int? = none
   for position in positions {
     if not is_in_range(position) { fail BadPosition { position } }
@@ -23,6 +29,12 @@ fn Mesh.place_all(self, positions: [Point], reach: F64) -> List<Placement> fails
 
 // This is `locate`, until the position is known to be outside.
 fn Mesh.place(self, position: Point, reach: F64, hint: Int?) -> Placement {
+  proved require is_in_range(position)
+
+  claim never panics
+  claim terminates
+  claim @is_placed(result, position, reach)
+
   match @scan_from(hint, position) {
     :accepted(cell, local) => :inside(@location(cell, local, position))
     :undecided(cells) => {
@@ -35,6 +47,10 @@ fn Mesh.place(self, position: Point, reach: F64, hint: Int?) -> Placement {
 // Places a position that's outside. Its candidate can take thousands of times as long to find as an
 // inside position does, so that's skipped if it couldn't be within the reach.
 fn Mesh.snap(self, position: Point, reach: F64) -> Placement {
+  claim never panics
+  claim @fits_outside(result, @nearest(position), reach)
+  claim if result is :snapped(found) { @describes(found, position) and found.distance <= reach }
+
   if reach == 0.0 or @is_far_from(position, widened(reach, position)) { return :missed }
 
   // This search isn't cut short at the reach, since that could change which point it finds.
@@ -53,6 +69,8 @@ fn widened(reach: F64, position: Point) -> F64 {
 
 // Says whether every cell can be shown to be over 0.9 of `distance` from the position.
 fn Mesh.is_far_from(self, position: Point, distance: F64) -> Bool {
+  claim terminates
+
   var walk = @tree.nearest_first(position)
   while walk.next_within(distance) is some(cell) {
     decreases walk.work_left()
@@ -67,9 +85,19 @@ fn Mesh.is_far_from(self, position: Point, distance: F64) -> Bool {
 // iterations. So this asks each cell to accept the position or rule it out, with the reach for a
 // tolerance. It returns none if no cell accepts it and one is undecided.
 fn Mesh.snap_or_rule_out(self, position: Point, reach: F64) -> Placement? {
+  claim never panics
+  claim terminates
+  claim match result {
+    some(:snapped(found)) => @describes(found, position) and found.distance <= reach
+    some(:inside(_)) | some(:not_converged(_)) => false
+    some(:missed) | none => true
+  }
+
   var within = List<Location>(), is_decided = true
   var walk = @tree.nearest_first(position)
   while walk.next_within(reach) is some(cell) {
+    invariant every found in within { @describes(found, position) and not found.distance < 0.0 }
+    invariant every found in within { found.distance <= reach }
     decreases walk.work_left()
 
     match @geometry(cell).verdict(position, reach, @max_iterations) {
@@ -81,4 +109,29 @@ fn Mesh.snap_or_rule_out(self, position: Point, reach: F64) -> Placement? {
 
   if @nearest_of(within) is some(found) { return :snapped(found) }
   if is_decided { :missed } else { none }
+}
+
+// What a transfer promises of each outcome, beside what `locate` says of the same position.
+spec fn Mesh.is_placed(self, placement: Placement, position: Point, reach: F64) -> Bool {
+  (if placement is :inside(found) | :snapped(found) { @describes(found, position) })
+    and (if placement is :snapped(found) { found.distance <= reach })
+    and if @locate(position) returns outcome {
+      match outcome {
+        :inside(found) => placement is :inside(placed) and identical(placed, found)
+        :not_converged(best) => placement is :not_converged(placed) and identical(placed, best)
+        :outside(nearest) => @fits_outside(placement, nearest, reach)
+      }
+    }
+}
+
+spec fn Mesh.fits_outside(self, placement: Placement, nearest: Location?, reach: F64) -> Bool {
+  candidate = nearest else return placement is :missed
+  match placement {
+    :inside(_) => false
+    :snapped(found) => reach != 0.0
+      and if candidate.distance <= reach { identical(found, candidate) }
+    :missed => true
+    :not_converged(best) =>
+      identical(best, candidate) and not candidate.distance <= reach and not reach <= @tolerance
+  }
 }

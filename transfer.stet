@@ -38,13 +38,41 @@ pub type Transfer {
   point_count: Int,
   cell_count: Int,
 }
+  claim @sources.size == @outcomes.size
+  claim every at, source in @sources { is_source_for(source, @outcomes[at]) }
+  claim every source in @sources {
+    if source is some(found) { found.fits(@point_count, @cell_count) }
+  }
 
 // Places each position in the mesh, and snaps to it those that are outside by up to `reach`.
 pub fn Transfer.new(mesh: Mesh, positions: [Point], reach: F64) -> Transfer
     fails BadReach | BadPosition {
+  claim never panics
+  claim terminates
+  claim succeeds
+    == (0.0 <= reach <= max_coordinate and every position in positions { is_in_range(position) })
+  claim if succeeds {
+    result.outcomes.size == positions.size
+      and every at, position in positions { mesh.is_placed(result.outcomes[at], position, reach) }
+  }
+
+  claim if succeeds { result.is_from(mesh) }
+  claim if succeeds {
+    every outcome in result.outcomes {
+      if outcome is :snapped(found) { found.distance <= result.greatest_snap <= reach }
+    }
+  }
+
   if not 0.0 <= reach <= max_coordinate { fail BadReach { reach } }
 
   outcomes = mesh.place_all(positions, reach)
+  prove every at, outcome in outcomes {
+    mesh.has_location_of(outcome) and if outcome is :snapped(found) { found.distance <= reach }
+  } by {
+    prove mesh.is_placed(outcome, positions[at], reach)
+    if outcome is :inside(found) | :snapped(found) { mesh.weights_are_shares(found, positions[at]) }
+  }
+
   Transfer {
     counts: counts_of(outcomes),
     greatest_snap: greatest_snap(outcomes),
@@ -65,8 +93,21 @@ fn counts_of(outcomes: [Placement]) -> Counts {
 }
 
 fn greatest_snap(outcomes: [Placement]) -> F64 {
+  claim result == 0.0
+    or any outcome in outcomes { outcome is :snapped(found) and found.distance == result }
+  claim every outcome in outcomes {
+    if outcome is :snapped(found) { not found.distance > result }
+  }
+
   var greatest = 0.0
-  for outcome in outcomes {
+  for at, outcome in outcomes {
+    invariant every other in outcomes[..at] {
+      if other is :snapped(found) { not found.distance > greatest }
+    }
+
+    invariant greatest == 0.0
+      or any other in outcomes { other is :snapped(found) and found.distance == greatest }
+
     if outcome is :snapped(found) and found.distance > greatest { greatest = found.distance }
   }
 
@@ -99,6 +140,16 @@ FieldError is Shown {
 // Returns the field's components at the first position, then at the second, and so on. A position
 // that's missed or unconverged gets `fill` in each.
 pub fn Transfer.apply(self, field: Field, fill: F64) -> List<F64> fails FieldError {
+  spec entries = if field.site is :points { @point_count } else { @cell_count }
+
+  claim never panics
+  claim terminates
+  claim succeeds == (field.components >= 1 and field.values.size == entries * field.components)
+  claim if succeeds {
+    result.size == @sources.size * field.components
+      and every at, value in result { @gives(value, at, field, fill) }
+  }
+
   Field { site, components, values } = field
   if components < 1 { fail :no_components(components) }
 
@@ -109,8 +160,15 @@ pub fn Transfer.apply(self, field: Field, fill: F64) -> List<F64> fails FieldErr
   }
 
   var moved = List<F64>()
-  for source in @sources {
+  for at, source in @sources {
+    invariant moved.size == at * components
+    invariant every done, value in moved { @gives(value, done, field, fill) }
+
     for component in 0..components {
+      invariant moved.size == at * components + component
+      invariant every done, value in moved { @gives(value, done, field, fill) }
+
+      prove moved.size / components == at and moved.size % components == component
       moved.push(if source is some(found) { found.value_of(field, component) } else { fill })
     }
   }
@@ -122,6 +180,14 @@ pub fn Transfer.apply(self, field: Field, fill: F64) -> List<F64> fails FieldErr
 data Source { number: Int, cell: Cell, weights: List<F64> }
 
 fn Mesh.source_of(self, outcome: Placement) -> Source? {
+  proved require @has_location_of(outcome)
+
+  claim never panics
+  claim is_source_for(result, outcome)
+  claim if result is some(found) {
+    found.fits(@points.size, @cells.size) and found.cell == @cells[found.number]
+  }
+
   match outcome {
     :inside(found) | :snapped(found) => Source {
       number: found.cell,
@@ -133,6 +199,11 @@ fn Mesh.source_of(self, outcome: Placement) -> Source? {
 }
 
 fn Source.value_of(self, field: Field, component: Int) -> F64 {
+  proved require 0 <= component < field.components, @can_read(field)
+
+  claim never panics
+  claim @gives(result, field, component)
+
   match field.site {
     :points => blend_in_range(field, component, @cell.corners(), @weights)
     :cells => field.value_at(@number, component)
@@ -141,8 +212,27 @@ fn Source.value_of(self, field: Field, component: Int) -> F64 {
 
 // The weights only sum to one within rounding, which can take a blend beyond all its corners.
 fn blend_in_range(field: Field, component: Int, corners: [Int], weights: [F64]) -> F64 {
+  proved require 0 <= component < field.components, every point in corners { field.has(point) }
+  proved require 1 <= corners.size == weights.size, are_shares(weights)
+
+  spec at_corners = field.column(component, corners)
+
+  claim never panics
+  claim is_blend(result, weights, at_corners)
+
   var total = 0.0, least = F64.infinity(), greatest = -F64.infinity()
   for corner, point in corners {
+    invariant not total.is_nan() and identical(total, weighted_sum(weights, at_corners, corner))
+    invariant every earlier in at_corners[..corner] {
+      earlier.is_finite() and least <= earlier <= greatest
+    }
+
+    invariant if corner == 0 {
+      least == F64.infinity() and greatest == -F64.infinity()
+    } else {
+      (any other in at_corners { other == least }) and any other in at_corners { other == greatest }
+    }
+
     value = field.value_at(point, component)
     if not value.is_finite() { return F64.nan() }
     total += weights[corner] * value
@@ -154,5 +244,101 @@ fn blend_in_range(field: Field, component: Int, corners: [Int], weights: [F64]) 
 }
 
 fn Field.value_at(self, number: Int, component: Int) -> F64 {
+  proved require 0 <= component < @components, @has(number)
+
+  claim never panics
+
   @values[number * @components + component]
+}
+
+// The transfer has the mesh's sizes, and the corners that the mesh gives each cell.
+spec fn Transfer.is_from(self, mesh: Mesh) -> Bool {
+  @point_count == mesh.points.size and @cell_count == mesh.cells.size and every source in @sources {
+    if source is some(found) { found.cell == mesh.cells[found.number] }
+  }
+}
+
+spec fn Mesh.has_location_of(self, outcome: Placement) -> Bool {
+  if outcome is :inside(found) | :snapped(found) {
+    0 <= found.cell < @cells.size
+      and found.weights.size == @cells[found.cell].corners().size
+      and are_shares(found.weights)
+  }
+}
+
+spec fn is_source_for(source: Source?, outcome: Placement) -> Bool {
+  match outcome {
+    :inside(found) | :snapped(found) =>
+      source is some(from) and from.number == found.cell and identical(from.weights, found.weights)
+    :missed | :not_converged(_) => source is none
+  }
+}
+
+spec fn Source.fits(self, point_count: Int, cell_count: Int) -> Bool {
+  0 <= @number < cell_count
+    and (every point in @cell.corners() { 0 <= point < point_count })
+    and @weights.size == @cell.corners().size
+    and are_shares(@weights)
+}
+
+spec fn are_shares(weights: [F64]) -> Bool {
+  every weight in weights { 0.0 <= weight <= 1.0 }
+}
+
+spec fn Field.has(self, number: Int) -> Bool {
+  0 <= number and (number + 1) * @components <= @values.size
+}
+
+spec fn Source.can_read(self, field: Field) -> Bool {
+  @weights.size == @cell.corners().size and are_shares(@weights) and match field.site {
+    :points => every point in @cell.corners() { field.has(point) }
+    :cells => field.has(@number)
+  }
+}
+
+// Returns one component of the field at each of the points.
+spec fn Field.column(self, component: Int, points: [Int]) -> [F64] {
+  require 0 <= component < @components, every point in points { @has(point) }
+
+  points.map(point => @values[point * @components + component])
+}
+
+// `value` belongs at this place in what `apply` returns.
+spec fn Transfer.gives(self, value: F64, at: Int, field: Field, fill: F64) -> Bool {
+  if field.components < 1 or at < 0 or at / field.components >= @sources.size { return false }
+  source = @sources[at / field.components] else return identical(value, fill)
+  source.gives(value, field, at % field.components)
+}
+
+spec fn Source.gives(self, value: F64, field: Field, component: Int) -> Bool {
+  opaque
+
+  0 <= component < field.components and @can_read(field) and match field.site {
+    :points => is_blend(value, @weights, field.column(component, @cell.corners()))
+    :cells => identical(value, field.values[@number * field.components + component])
+  }
+}
+
+spec fn is_blend(value: F64, weights: [F64], at_corners: [F64]) -> Bool {
+  require weights.size == at_corners.size
+
+  if any corner in at_corners { not corner.is_finite() } { return value.is_nan() }
+  sum = weighted_sum(weights, at_corners, at_corners.size)
+
+  // It's never beyond the corners' values, and only differs from the sum by being nearer to them.
+  (any corner in at_corners { corner <= value })
+    and (any corner in at_corners { corner >= value })
+    and (value == sum
+      or (value < sum and every corner in at_corners { corner <= value })
+      or (value > sum and every corner in at_corners { corner >= value }))
+}
+
+// No product of a weight and a finite value overflows, so no blend of those is NaN.
+proof fn Mesh.weights_are_shares(self, location: Location, position: Point) {
+  require @describes(location, position)
+
+  claim are_shares(location.weights)
+    and location.weights.size == @cells[location.cell].corners().size
+
+  shape.no_weight_is_over_one(shape_of(@cells[location.cell]), location.local)
 }

@@ -175,3 +175,34 @@ pub spec fn are_sound_weights(w: [F64; max_corners]) -> Bool {
   total = w[0] + w[1] + w[2] + w[3] + w[4] + w[5] + w[6] + w[7]
   (total - 1.0).abs() <= 1e-14 and every weight in w { weight >= 0.0 }
 }
+
+pub proof fn no_weight_is_over_one(shape: Shape, local: Point) {
+  require shape.contains(local)
+
+  claim every weight in shape.weights(local) { weight <= 1.0 }
+
+  (r, s, t) = (local.x, local.y, local.z)
+  prove 0.0 <= s <= 1.0
+  if shape is :wedge {
+    shares_stay_shares(1.0 - r - s, t)
+    shares_stay_shares(r, t)
+    shares_stay_shares(s, t)
+    return
+  }
+
+  shares_stay_shares(r, s)
+  shares_stay_shares(1.0 - r, s)
+  shares_stay_shares((1.0 - r) * (1.0 - s), t)
+  shares_stay_shares(r * (1.0 - s), t)
+  shares_stay_shares(r * s, t)
+  shares_stay_shares((1.0 - r) * s, t)
+}
+
+proof fn shares_stay_shares(a: F64, t: F64) {
+  require 0.0 <= a <= 1.0, 0.0 <= t <= 1.0
+
+  claim 0.0 <= a * t <= 1.0 and 0.0 <= a * (1.0 - t) <= 1.0
+
+  prove 0.0 <= 1.0 - t <= 1.0
+  prove a * t <= 1.0 * t and a * (1.0 - t) <= 1.0 * (1.0 - t)
+}
