@@ -6,7 +6,7 @@ pub module
 part search, snap, transfer
 
 import vectors { Axis }
-import ./src/box_tree { BoxTree }
+import ./src/box_tree { BoxTree, Walk }
 import ./src/cell as cell_list { shape_of }
 import ./src/geometry { Geometry, Verdict }
 import ./src/interpolation { are_within, interpolate, is_clear, weighted_point, weighted_sum }

@@ -49,8 +49,13 @@ fn Mesh.place(self, position: Point, reach: F64, hint: Int?) -> Placement {
 fn Mesh.snap(self, position: Point, reach: F64) -> Placement {
   claim never panics
   claim @fits_outside(result, @nearest(position), reach)
+  claim if result is :missed and every cell in 0..@cells.size { @is_clear_of(cell, position) } {
+    @is_out_of_reach(position, reach)
+  }
+
   claim if result is :snapped(found) { @describes(found, position) and found.distance <= reach }
 
+  proof @nearer_is_clear(position, reach)
   if reach == 0.0 or @is_far_from(position, widened(reach, position)) { return :missed }
 
   // This search isn't cut short at the reach, since that could change which point it finds.
@@ -70,12 +75,15 @@ fn widened(reach: F64, position: Point) -> F64 {
 // Says whether every cell can be shown to be over 0.9 of `distance` from the position.
 fn Mesh.is_far_from(self, position: Point, distance: F64) -> Bool {
   claim terminates
+  claim if result and distance > 0.0 { @are_all_clear(position, distance) }
 
+  proof @boxes_come_near(position, distance)
   var walk = @tree.nearest_first(position)
   while walk.next_within(distance) is some(cell) {
+    invariant if distance > 0.0 { @has_yet_to_try(walk, position, distance) }
     decreases walk.work_left()
 
-    if @geometry(cell).verdict(position, distance, @max_iterations) is not :outside { return false }
+    if @verdict_within(cell, position, distance) is not :outside { return false }
   }
 
   true
@@ -93,14 +101,21 @@ fn Mesh.snap_or_rule_out(self, position: Point, reach: F64) -> Placement? {
     some(:missed) | none => true
   }
 
+  claim if result is some(:missed) and reach > 0.0 { @are_all_clear(position, reach) }
+
+  proof @boxes_come_near(position, reach)
   var within = List<Location>(), is_decided = true
   var walk = @tree.nearest_first(position)
   while walk.next_within(reach) is some(cell) {
     invariant every found in within { @describes(found, position) and not found.distance < 0.0 }
     invariant every found in within { found.distance <= reach }
+    invariant if reach > 0.0 and is_decided and within.is_empty() {
+      @has_yet_to_try(walk, position, reach)
+    }
+
     decreases walk.work_left()
 
-    match @geometry(cell).verdict(position, reach, @max_iterations) {
+    match @verdict_within(cell, position, reach) {
       :accepts(local) => within.push(@location(cell, local, position))
       :not_converged => is_decided = false
       :outside => {}
@@ -111,10 +126,20 @@ fn Mesh.snap_or_rule_out(self, position: Point, reach: F64) -> Placement? {
   if is_decided { :missed } else { none }
 }
 
+fn Mesh.verdict_within(self, cell: Int, position: Point, distance: F64) -> Verdict {
+  proved require 0 <= cell < @cells.size
+
+  claim if result is :outside { @is_clear_by(cell, position, distance) }
+
+  prove identical(@geometry(cell).used_corners(), @corners_of(cell))
+  @geometry(cell).verdict(position, distance, @max_iterations)
+}
+
 // What a transfer promises of each outcome, beside what `locate` says of the same position.
 spec fn Mesh.is_placed(self, placement: Placement, position: Point, reach: F64) -> Bool {
   (if placement is :inside(found) | :snapped(found) { @describes(found, position) })
     and (if placement is :snapped(found) { found.distance <= reach })
+    and (if placement is :missed { @is_out_of_reach(position, reach) })
     and if @locate(position) returns outcome {
       match outcome {
         :inside(found) => placement is :inside(placed) and identical(placed, found)
@@ -133,5 +158,79 @@ spec fn Mesh.fits_outside(self, placement: Placement, nearest: Location?, reach:
     :missed => true
     :not_converged(best) =>
       identical(best, candidate) and not candidate.distance <= reach and not reach <= @tolerance
+  }
+}
+
+// Every point of every cell is over 0.9 of the reach from the position. The limits keep the
+// tolerance and the widened reach among the sizes that `is_clear` speaks of.
+spec fn Mesh.is_out_of_reach(self, position: Point, reach: F64) -> Bool {
+  opaque
+
+  if reach <= 1e23 and @tolerance <= interpolation.max_size { @are_all_clear(position, reach) }
+}
+
+spec fn Mesh.are_all_clear(self, position: Point, distance: F64) -> Bool {
+  every cell in 0..@cells.size { @is_clear_by(cell, position, distance) }
+}
+
+spec fn Mesh.is_clear_by(self, cell: Int, position: Point, distance: F64) -> Bool {
+  opaque
+
+  require 0 <= cell < @cells.size
+
+  is_clear(shape_of(@cells[cell]), @corners_of(cell), position, distance)
+}
+
+// The walk will still come to every cell that isn't clear of the position.
+spec fn Mesh.has_yet_to_try(self, walk: Walk, position: Point, distance: F64) -> Bool {
+  walk.keeps_within(distance) and every cell in 0..@cells.size {
+    @is_clear_by(cell, position, distance) or walk.owes(cell, distance)
+  }
+}
+
+proof fn Mesh.boxes_come_near(self, position: Point, distance: F64) {
+  claim every cell in 0..@cells.size {
+    @tree.comes_within(cell, position, distance) or @is_clear_by(cell, position, distance)
+  } by {
+    prove identical(@geometry(cell).used_corners(), @corners_of(cell))
+    prove @geometry(cell).bounds(@tolerance).comes_within(position, distance)
+      or @is_clear_by(cell, position, distance)
+  }
+}
+
+// These are the ways to miss a position without asking any cell about the reach itself.
+proof fn Mesh.nearer_is_clear(self, position: Point, reach: F64) {
+  spec wide = widened(reach, position)
+
+  claim if reach == 0.0 or not wide > 0.0 or @are_all_clear(position, wide) {
+    @is_out_of_reach(position, reach)
+  }
+
+  claim if reach <= @tolerance and every cell in 0..@cells.size { @is_clear_of(cell, position) } {
+    @is_out_of_reach(position, reach)
+  }
+
+  if not (interpolation.min_size <= reach <= 1e23
+      and interpolation.fits(position, interpolation.max_size)) {
+    prove every cell in 0..@cells.size { @is_clear_by(cell, position, reach) or reach > 1e23 }
+    return
+  }
+
+  prove 0.0 <= position.max_abs_component() <= interpolation.max_size
+  prove reach <= wide <= interpolation.max_size
+  prove every cell in 0..@cells.size {
+    (if @is_clear_by(cell, position, wide) { @is_clear_by(cell, position, reach) })
+      and if reach <= @tolerance <= interpolation.max_size and @is_clear_of(cell, position) {
+        @is_clear_by(cell, position, reach)
+      }
+  } by {
+    interpolation.stays_clear(shape_of(@cells[cell]), @corners_of(cell), position, wide, reach)
+    interpolation.stays_clear(
+      shape_of(@cells[cell]),
+      @corners_of(cell),
+      position,
+      @tolerance,
+      reach,
+    )
   }
 }

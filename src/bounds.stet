@@ -1,6 +1,7 @@
 // Bounding boxes whose sides are square to the axes.
 
 import vectors { vec3 }
+import ./interpolation { fits, max_size, min_size }
 import ./shape { Point }
 
 pub data Bounds { low: Point, high: Point }
@@ -45,3 +46,67 @@ pub fn Bounds.distance_to(self, point: Point) -> F64 {
 }
 
 pub fn Bounds.center(self) -> Point { (@low + @high) * 0.5 }
+
+// The box has a point that's close to `point`.
+pub spec fn Bounds.comes_within(self, point: Point, reach: F64) -> Bool {
+  any inner: Point { @has(inner) and are_close(inner, point, reach) }
+}
+
+// Two points of moderate size are within about 0.95 of the reach, which leaves room for rounding.
+pub spec fn are_close(a: Point, b: Point, reach: F64) -> Bool {
+  opaque
+
+  min_size <= reach <= max_size
+    and fits(a, max_size)
+    and fits(b, max_size)
+    and gap_between(a, b).length_squared() <= 0.9 * (reach * reach)
+}
+
+pub spec fn gap_between(a: Point, b: Point) -> Point {
+  vec3(apart(a.x, b.x), apart(a.y, b.y), apart(a.z, b.z))
+}
+
+pub spec fn apart(a: F64, b: F64) -> F64 {
+  if a > b { a - b } else { b - a }
+}
+
+// Rounding never puts a box out of reach if it has a point that's close.
+pub proof fn Bounds.is_no_farther(self, point: Point, reach: F64) {
+  require @comes_within(point, reach)
+
+  claim @distance_to(point) < reach
+
+  gap = (@low - point).max(point - @high).max(Point.zero())
+  prove every inner: Point {
+    if @has(inner) and are_close(inner, point, reach) { gap.length() < reach }
+  } by {
+    prove fits(inner, max_size) and fits(point, max_size) and min_size <= reach <= max_size
+    gap_is_least(@low.x, @high.x, inner.x, point.x)
+    gap_is_least(@low.y, @high.y, inner.y, point.y)
+    gap_is_least(@low.z, @high.z, inner.z, point.z)
+    square_rises(gap, gap_between(inner, point))
+    square_bounds_root(gap.length_squared(), reach)
+  }
+}
+
+proof fn gap_is_least(low: F64, high: F64, inner: F64, at: F64) {
+  require low <= inner <= high, inner.abs() <= max_size, at.abs() <= max_size
+
+  claim 0.0 <= max(max(low - at, at - high), 0.0) <= apart(inner, at) <= 1e25
+
+  prove low - at <= inner - at and at - high <= at - inner
+}
+
+proof fn square_rises(a: Point, b: Point) {
+  require 0.0 <= a.x <= b.x <= 1e25, 0.0 <= a.y <= b.y <= 1e25, 0.0 <= a.z <= b.z <= 1e25
+
+  claim 0.0 <= a.length_squared() <= b.length_squared()
+
+  prove a.x * a.x <= b.x * b.x and a.y * a.y <= b.y * b.y and a.z * a.z <= b.z * b.z
+}
+
+proof fn square_bounds_root(square: F64, reach: F64) {
+  require min_size <= reach <= max_size, 0.0 <= square <= 0.9 * (reach * reach)
+
+  claim square.sqrt() < reach
+}

@@ -1,7 +1,9 @@
 // A tree of numbered bounding boxes, which narrows a search to the few cells near a point.
 
+part proofs/walk
+
 import sorted
-import ./bounds { Bounds }
+import ./bounds { Bounds, are_close }
 import ./shape { Point }
 
 // This has to be a power of two, for `arrange` to keep each node's children together.
@@ -24,6 +26,11 @@ pub spec fn BoxTree.box_count(self) -> Int { @levels[0].size }
 // Says whether the box with this number has the point.
 pub spec fn BoxTree.has(self, number: Int, point: Point) -> Bool {
   any leaf in @levels[0] { leaf.lowest == number and leaf.bounds.has(point) }
+}
+
+// Says whether the box with this number has a point that's nearer than `reach` to `point`.
+pub spec fn BoxTree.comes_within(self, number: Int, point: Point, reach: F64) -> Bool {
+  any inner: Point { @has(number, inner) and are_close(inner, point, reach) }
 }
 
 // A box's number is its position in `boxes`.
@@ -82,6 +89,21 @@ pub type Walk { tree: read BoxTree, point: Point, queue: Heap<Waiting> }
 pub fn BoxTree.nearest_first(self, point: Point) -> Walk {
   claim result.box_count() == @box_count()
   claim result.is_over() == (@box_count() == 0)
+  claim every reach: F64 {
+    if reach > 0.0 {
+      result.keeps_within(reach) and every number in 0..@box_count() {
+        if @comes_within(number, point, reach) { result.owes(number, reach) }
+      }
+    }
+  }
+
+  prove every reach: F64 {
+    every leaf in 0..@box_count() {
+      if @is_in_reach(leaf, point, reach) { above(leaf, @levels.size) == 0 }
+    }
+  } by {
+    @is_under_root(leaf, point, reach)
+  }
 
   var queue = Heap<Waiting>()
   if not @levels[0].is_empty() {
@@ -102,9 +124,25 @@ pub fn Walk.next_within(edit self, reach: F64) -> Int? {
 
   claim if reach == F64.infinity() and not (old self).is_over() { result is not none }
 
+  // While the reach stays the same, no box that's within it is skipped.
+  claim if (old self).keeps_within(reach) {
+    @keeps_within(reach) and every number in 0..@box_count() {
+      if (old self).owes(number, reach) {
+        result is some(given) and (given == number or @owes(number, reach))
+      }
+    }
+  }
+
   while @queue.pop(is_nearer) is some(node) and is_within(node.distance, reach) {
     invariant @work_left() <= (old self).work_left()
     invariant if reach == F64.infinity() and not (old self).is_over() { not @is_over() }
+    invariant if (old self).keeps_within(reach) { @keeps_within(reach) }
+    invariant every leaf in 0..@box_count() {
+      if @tree.is_in_reach(leaf, @point, reach) and is_under_one(leaf, (old self).queue.items()) {
+        is_under_one(leaf, @queue.items())
+      }
+    }
+
     decreases @work_left()
 
     if node.level == 0 { return @tree.levels[0][node.at].lowest }
@@ -128,13 +166,31 @@ fn queue_children(
   claim every node in queue.items() { tree.has_node(node.level, node.at) }
   claim work_in(queue.items()) < work_in((old queue).items()) + most_nodes_from(parent.level)
   claim if reach == F64.infinity() { queue.size > 0 }
+  claim if are_within((old queue).items(), reach) { are_within(queue.items(), reach) }
+  claim every node in (old queue).items() { queue.items().any(other => identical(other, node)) }
+  claim every leaf in 0..tree.box_count() {
+    if tree.is_in_reach(leaf, point, reach) and above(leaf, parent.level) == parent.at {
+      is_under_one(leaf, queue.items())
+    }
+  }
 
+  proof tree.has_child_in_reach(parent, point, reach)
   level = parent.level - 1
   first = parent.at * fanout
   for at in first..min(first + fanout, tree.levels[level].size) {
     invariant work_in(queue.items())
       <= work_in((old queue).items()) + (at - first) * most_nodes_from(level)
     invariant if reach == F64.infinity() and at > first { queue.size > 0 }
+    invariant if are_within((old queue).items(), reach) { are_within(queue.items(), reach) }
+    invariant every node in (old queue).items() {
+      queue.items().any(other => identical(other, node))
+    }
+
+    invariant every child in first..at {
+      if tree.levels[level][child].bounds.distance_to(point) < reach {
+        any node in queue.items() { node.level == level and node.at == child }
+      }
+    }
 
     distance = tree.levels[level][at].bounds.distance_to(point)
     if is_within(distance, reach) { queue.push(Waiting { distance, level, at }, is_nearer) }
@@ -146,6 +202,22 @@ fn is_within(distance: F64, reach: F64) -> Bool { distance < reach or reach == F
 pub spec fn Walk.box_count(self) -> Int { @tree.box_count() }
 
 pub spec fn Walk.is_over(self) -> Bool { @queue.size == 0 }
+
+// Every node that's waiting is within the reach, so none of them will end the walk early.
+pub spec fn Walk.keeps_within(self, reach: F64) -> Bool { are_within(@queue.items(), reach) }
+
+spec fn are_within(nodes: [Waiting], reach: F64) -> Bool {
+  every node in nodes { is_within(node.distance, reach) }
+}
+
+// The box with this number is within the reach, and is still to come.
+pub spec fn Walk.owes(self, number: Int, reach: F64) -> Bool {
+  any leaf, node in @tree.levels[0] {
+    node.lowest == number
+      and @tree.is_in_reach(leaf, @point, reach)
+      and is_under_one(leaf, @queue.items())
+  }
+}
 
 // At most this many nodes are still to be visited.
 pub spec fn Walk.work_left(self) -> Int { work_in(@queue.items()) }

@@ -4,10 +4,10 @@
 // only says so once a plane separates the point from each of its pieces. A piece that neither
 // reaches the point nor is separated from it is halved, and each half is tried again.
 
-part proofs/box, proofs/pieces
+part proofs/box, proofs/reach, proofs/pieces
 
-import vectors { Axis }
-import ./bounds { Bounds }
+import vectors { Axis, vec3 }
+import ./bounds { Bounds, apart, are_close, gap_between }
 import ./cell { Cell, shape_of }
 import ./interpolation {
   along, are_halves, are_separate_edges, is_behind, is_scale, is_unit, fits, have_moderate_sizes,
@@ -62,6 +62,15 @@ pub fn Geometry.bounds(self, tolerance: F64) -> Bounds {
     result.has(position) or is_clear(@shape, @used_corners(), position, tolerance)
   }
 
+  // The box also comes within any distance that the cell comes within 0.9 of.
+  claim every position: Point {
+    every reach: F64 {
+      if tolerance >= 0.0 {
+        result.comes_within(position, reach) or is_clear(@shape, @used_corners(), position, reach)
+      }
+    }
+  }
+
   var bounds = Bounds.empty()
   for at, corner in @corners[..@shape.corner_count] {
     invariant if are_moderate(@used_corners()) {
@@ -81,6 +90,7 @@ pub fn Geometry.bounds(self, tolerance: F64) -> Bounds {
     padding_is_enough(@shape, @used_corners(), bounds, position, tolerance)
   }
 
+  proof box_comes_near(@shape, @used_corners(), bounds, tolerance)
   bounds.padded(tolerance)
 }
 

@@ -145,3 +145,14 @@ proof fn square_bounds(x: F64, total: F64, length: F64) {
 
   prove if x.abs() > 1.001 * length { x.abs() * x.abs() >= (1.001 * length) * (1.001 * length) }
 }
+
+// A cell that's clear of a position at one distance is clear of it at any that's shorter.
+pub proof fn stays_clear(shape: Shape, corners: [Point], position: Point, far: F64, near: F64) {
+  require corners.size >= shape.corner_count
+
+  claim if near <= far <= max_size and is_clear(shape, corners, position, far) {
+    is_clear(shape, corners, position, near)
+  }
+
+  prove if min_size <= near <= far <= max_size { 0.9 * near <= 0.9 * far }
+}

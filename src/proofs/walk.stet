@@ -1,0 +1,55 @@
+// Why a walk skips no box that's in reach: each node above such a box is in reach too.
+
+part of box_tree
+
+// Returns the position in `level` of the node that a leaf is under.
+spec fn above(leaf: Int, level: Int) -> Int {
+  if level <= 0 { leaf } else { above(leaf, level - 1) / fanout }
+}
+
+spec fn is_under_one(leaf: Int, nodes: [Waiting]) -> Bool {
+  any node in nodes { node.at == above(leaf, node.level) }
+}
+
+spec fn BoxTree.is_in_reach(self, leaf: Int, point: Point, reach: F64) -> Bool {
+  0 <= leaf < @levels[0].size and @levels[0][leaf].bounds.comes_within(point, reach)
+}
+
+proof fn BoxTree.stays_in_reach(self, leaf: Int, level: Int, point: Point, reach: F64) {
+  require @is_in_reach(leaf, point, reach), 0 <= level < @levels.size
+
+  claim 0 <= above(leaf, level) < @levels[level].size
+    and @levels[level][above(leaf, level)].bounds.comes_within(point, reach)
+
+  if level == 0 { return }
+  @stays_in_reach(leaf, level - 1, point, reach)
+  prove encloses(@levels[level], @levels[level - 1])
+  prove @levels[level][above(leaf, level)].covers(@levels[level - 1][above(leaf, level - 1)])
+}
+
+proof fn BoxTree.is_under_root(self, leaf: Int, point: Point, reach: F64) {
+  require @is_in_reach(leaf, point, reach)
+
+  claim above(leaf, @levels.size) == 0
+
+  @stays_in_reach(leaf, @levels.size - 1, point, reach)
+}
+
+// A leaf that's in reach and under `parent` is under a child that's in reach.
+proof fn BoxTree.has_child_in_reach(self, parent: Waiting, point: Point, reach: F64) {
+  require 1 <= parent.level <= @levels.size
+
+  spec level = parent.level - 1
+
+  claim every leaf in 0..@box_count() {
+    if @is_in_reach(leaf, point, reach) and above(leaf, parent.level) == parent.at {
+      parent.at * fanout
+          <= above(leaf, level)
+          < min(parent.at * fanout + fanout, @levels[level].size)
+        and @levels[level][above(leaf, level)].bounds.distance_to(point) < reach
+    }
+  } by {
+    @stays_in_reach(leaf, level, point, reach)
+    @levels[level][above(leaf, level)].bounds.is_no_farther(point, reach)
+  }
+}
