@@ -145,7 +145,19 @@ pub fn Walk.next_within(edit self, reach: F64) -> Int? {
 
     decreases @work_left()
 
-    if node.level == 0 { return @tree.levels[0][node.at].lowest }
+    // A leaf that was waiting is under either this node or one that's still in the queue.
+    prove every leaf in 0..@box_count() {
+      if @tree.is_in_reach(leaf, @point, reach) and is_under_one(leaf, (old self).queue.items()) {
+        node.at == above(leaf, node.level) or is_under_one(leaf, @queue.items())
+      }
+    }
+
+    if node.level == 0 {
+      // The only leaf under a leaf is itself.
+      prove every leaf in 0..@box_count() { above(leaf, node.level) == leaf }
+      return @tree.levels[0][node.at].lowest
+    }
+
     queue_children(@tree, node, @point, reach, edit @queue)
   }
 
