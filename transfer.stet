@@ -69,7 +69,6 @@ pub fn Transfer.new(mesh: Mesh, positions: [Point], reach: F64) -> Transfer
   prove every at, outcome in outcomes {
     mesh.has_location_of(outcome) and if outcome is :snapped(found) { found.distance <= reach }
   } by {
-    prove mesh.is_placed(outcome, positions[at], reach)
     if outcome is :inside(found) | :snapped(found) { mesh.weights_are_shares(found, positions[at]) }
   }
 
@@ -100,14 +99,7 @@ fn greatest_snap(outcomes: [Placement]) -> F64 {
   }
 
   var greatest = 0.0
-  for at, outcome in outcomes {
-    invariant every other in outcomes[..at] {
-      if other is :snapped(found) { not found.distance > greatest }
-    }
-
-    invariant greatest == 0.0
-      or any other in outcomes { other is :snapped(found) and found.distance == greatest }
-
+  for outcome in outcomes {
     if outcome is :snapped(found) and found.distance > greatest { greatest = found.distance }
   }
 
@@ -162,13 +154,8 @@ pub fn Transfer.apply(self, field: Field, fill: F64) -> List<F64> fails FieldErr
   var moved = List<F64>()
   for at, source in @sources {
     invariant moved.size == at * components
-    invariant every done, value in moved { @gives(value, done, field, fill) }
 
     for component in 0..components {
-      invariant moved.size == at * components + component
-      invariant every done, value in moved { @gives(value, done, field, fill) }
-
-      prove moved.size / components == at and moved.size % components == component
       moved.push(if source is some(found) { found.value_of(field, component) } else { fill })
     }
   }

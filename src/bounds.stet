@@ -80,7 +80,6 @@ pub proof fn Bounds.is_no_farther(self, point: Point, reach: F64) {
   prove every inner: Point {
     if @has(inner) and are_close(inner, point, reach) { gap.length() < reach }
   } by {
-    prove fits(inner, max_size) and fits(point, max_size) and min_size <= reach <= max_size
     gap_is_least(@low.x, @high.x, inner.x, point.x)
     gap_is_least(@low.y, @high.y, inner.y, point.y)
     gap_is_least(@low.z, @high.z, inner.z, point.z)

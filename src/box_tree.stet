@@ -193,7 +193,6 @@ fn queue_children(
     invariant work_in(queue.items())
       <= work_in((old queue).items()) + (at - first) * most_nodes_from(level)
     invariant if reach == F64.infinity() and at > first { queue.size > 0 }
-    invariant if are_within((old queue).items(), reach) { are_within(queue.items(), reach) }
     invariant every node in (old queue).items() {
       queue.items().any(other => identical(other, node))
     }

@@ -181,28 +181,11 @@ pub proof fn no_weight_is_over_one(shape: Shape, local: Point) {
 
   claim every weight in shape.weights(local) { weight <= 1.0 }
 
-  (r, s, t) = (local.x, local.y, local.z)
-  prove 0.0 <= s <= 1.0
-  if shape is :wedge {
-    shares_stay_shares(1.0 - r - s, t)
-    shares_stay_shares(r, t)
-    shares_stay_shares(s, t)
-    return
-  }
-
-  shares_stay_shares(r, s)
-  shares_stay_shares(1.0 - r, s)
-  shares_stay_shares((1.0 - r) * (1.0 - s), t)
-  shares_stay_shares(r * (1.0 - s), t)
-  shares_stay_shares(r * s, t)
-  shares_stay_shares((1.0 - r) * s, t)
+  if shape is not :wedge { products_are_shares(local.x, local.y) }
 }
 
-proof fn shares_stay_shares(a: F64, t: F64) {
-  require 0.0 <= a <= 1.0, 0.0 <= t <= 1.0
+proof fn products_are_shares(r: F64, s: F64) {
+  require 0.0 <= r <= 1.0, 0.0 <= s <= 1.0
 
-  claim 0.0 <= a * t <= 1.0 and 0.0 <= a * (1.0 - t) <= 1.0
-
-  prove 0.0 <= 1.0 - t <= 1.0
-  prove a * t <= 1.0 * t and a * (1.0 - t) <= 1.0 * (1.0 - t)
+  claim 0.0 <= r * s <= 1.0 and 0.0 <= r * (1.0 - s) <= 1.0
 }

@@ -50,7 +50,6 @@ proof fn box_is_close(shape: Shape, corners: [Point], box: Bounds, position: Poi
 
   if not have_moderate_sizes(corners, position, reach) { return }
   prove box.has(corners[0])
-  prove box.has(inner) and fits(inner, max_size)
   prove every local: Point {
     if shape.contains(local)
         and not point_at(shape, offsets(corners, position), local).length() > 0.9 * reach {
@@ -178,18 +177,10 @@ proof fn square_is_no_wider(gap: F64, offset: F64, reach: F64) {
   claim gap <= max_size and 0.0 <= gap * gap <= 1.01 * (offset * offset) + 0.013 * (reach * reach)
 
   prove offset.abs() <= max_size and gap <= max_size
-
-  if gap <= 0.11 * reach {
-    prove gap * gap <= (0.11 * reach) * (0.11 * reach)
-  } else {
-    prove gap * gap <= (1.001 * offset.abs()) * (1.001 * offset.abs())
-  }
 }
 
 proof fn root_bounds_square(square: F64, reach: F64) {
   require is_tolerance(reach), 0.0 <= square <= 1e49, square.sqrt() <= 0.9 * reach
 
   claim square <= 0.82 * (reach * reach)
-
-  prove square.sqrt() * square.sqrt() <= (0.9 * reach) * (0.9 * reach)
 }

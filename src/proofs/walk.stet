@@ -23,8 +23,6 @@ proof fn BoxTree.stays_in_reach(self, leaf: Int, level: Int, point: Point, reach
 
   if level == 0 { return }
   @stays_in_reach(leaf, level - 1, point, reach)
-  prove encloses(@levels[level], @levels[level - 1])
-  prove @levels[level][above(leaf, level)].covers(@levels[level - 1][above(leaf, level - 1)])
 }
 
 proof fn BoxTree.is_under_root(self, leaf: Int, point: Point, reach: F64) {
