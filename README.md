@@ -1,5 +1,5 @@
 # cellfind
-A Stet package that finds which cell of a mesh holds a point, even when the cells have twisted sides. It returns the cell, the point's local coordinates in it, and the weights that blend values at its corners. A mesh may mix quadrilaterals, wedges and bricks.
+A Stet package that finds which cell of a mesh holds a point, even when the cells have twisted sides. It returns the cell, the point's local coordinates in it, and the weights that blend values at its corners. A mesh may mix quadrilaterals, wedges and bricks. It also [transfers fields](#transfers) to other positions, such as another mesh's nodes.
 
 Add it to your project with `stet add DIR local/cellfind`, where DIR is this folder.
 
@@ -38,6 +38,66 @@ That prints `cell 0, pressure 22.5`. `stet run demo/main.stet` probes a mesh wit
 A `Location` has the `cell`, the `local` coordinates, the `weights`, and the `distance` from the position to the point that they describe. The weights are in the order of `mesh.cells[cell].corners()`, and never extrapolate beyond the cell.
 
 A corner or a position is refused if a coordinate is NaN or beyond ±1e50, which keeps the search's arithmetic from overflowing.
+
+## Transfers
+A transfer places a list of positions once, and then moves any number of fields onto them. It snaps a position to the mesh if it's outside by no more than the *reach*, which is a distance from 0 to 1e50. Unlike a larger tolerance, the reach never changes the cell of a position that's inside.
+
+```stet
+import vectors { vec3 }
+import local/cellfind { Field, Mesh, Transfer }
+
+fn main() {
+  points = [vec3(0.0, 0.0, 0.0), vec3(2.0, 0.0, 0.0), vec3(2.0, 2.0, 0.0), vec3(0.0, 2.0, 0.0)]
+  mesh = Mesh(points, [:quad([0, 1, 2, 3])])
+
+  nodes = [vec3(1.0, 1.0, 0.0), vec3(2.25, 1.0, 0.0), vec3(9.0, 1.0, 0.0)]
+  reach = 0.5
+  transfer = Transfer(mesh, nodes, reach)
+  counts = transfer.counts
+  Console.print("{counts.snapped} snapped by up to {transfer.greatest_snap}, {counts.missed} missed")
+
+  // Each point's two components are side by side.
+  velocities = [0.0, 1.0, 8.0, 1.0, 8.0, 3.0, 0.0, 3.0]
+  fill = F64.nan()
+  Console.print("{transfer.apply(Field { site: :points, components: 2, values: velocities }, fill)}")
+  Console.print("{transfer.apply(Field { site: :cells, values: [7.0] }, fill)}")
+}
+```
+That prints:
+```text
+1 snapped by up to 0.25, 1 missed
+[4, 2, 8, 2, NaN, NaN]
+[7, 7, NaN]
+```
+
+| Call or field | What it gives |
+|-|-|
+| `Transfer(mesh, positions, reach)` | Places each position, or fails with a `BadReach` or a `BadPosition`. It doesn't keep the mesh. |
+| `transfer.outcomes` | A `Placement` for each position, in the order given. |
+| `transfer.counts` | How many are `inside`, `snapped`, `missed` and `not_converged`. |
+| `transfer.greatest_snap` | The greatest distance that a position was snapped, or 0 if none was. |
+| `transfer.apply(field, fill)` | The first position's components, then the second's, and so on. It fails with a `FieldError` if the field has no components, or the wrong number of values. |
+
+| Placement | Meaning |
+|-|-|
+| `:inside(location)` | `locate` says so, with this location. |
+| `:snapped(location)` | The position is outside, and this point of the mesh is within the reach. It's `locate`'s candidate, whenever that's so near. |
+| `:missed` | The position is outside, and every cell is over 0.9 of the reach away. With a reach of 0, every outside position is missed. |
+| `:not_converged(candidate)` | Either `locate` says so, or the position is outside and could be neither snapped nor shown to be missed. This is `locate`'s candidate. |
+
+A `Field`'s `site` is `:points` or `:cells`, and its `values` have all the components of each point or cell in turn. `components` is 1 if you leave it out.
+- A missed or unconverged position gets `fill` in every component.
+- From a field on the cells, any other position gets its cell's values unchanged.
+- From a field at the points, it gets each component blended by its weights. Unlike `blend`, that never rounds beyond the least and greatest values at the cell's corners. If a component is NaN or infinite at any of those corners, the result is NaN.
+
+An inside position costs about what `locate` does, and a snapped one somewhat more. No candidate is searched for if every cell is shown to be well beyond the reach. These times are for each position, on one core, with a reach of 0.001. test/shell.stet and test/large_mesh.stet measure them.
+
+| Mesh | Inside | Snapped | Missed, far off |
+|-|-|-|-|
+| A shell of 40,000 quadrilaterals | 1 to 1.5 µs | 5.5 µs | 0.2 µs near its center, where `locate` takes 20 to 30 ms |
+| A twisted block of a million cells | 3 to 7 µs | 50 to 65 µs from far off, with a reach of 1e50 | 0.2 µs |
+
+Applying a field of three components takes 0.05 to 0.35 µs for each of 200,000 positions in that block.
 
 ## Cells
 Points and cells are numbered from 0. A cell lists its corners in this order, going around either way. Repeat a corner to make a triangle, a pyramid or a tetrahedron.
@@ -84,14 +144,23 @@ These take floating-point rounding into account, and hold for as long as memory 
 - A `:not_converged` candidate is farther off than the tolerance. So is that of any unconverged cell that gave way to another.
 - `blend` returns the sum of each weight times the value at its corner.
 
+**For every transfer:**
+- `Transfer` and `apply` always end and never panic. `Transfer` fails just for a reach or a position that's out of range, and `apply` just for a field with no components or the wrong number of values.
+- A position is inside just when `locate` says so, and has the same location, whatever the reach. If `locate` doesn't converge, nor does the transfer, and it has the same candidate.
+- A snapped position is outside, and its location is a point of the mesh that's no farther off than the reach. If it's snapped and `locate`'s candidate is that near, it has that location. With a reach of 0, every outside position is missed.
+- An outside position is only unconverged if `locate`'s candidate is beyond the reach, and the reach is beyond the tolerance.
+- No snap is greater than `greatest_snap`, which is no greater than the reach.
+- `apply` gives each position the fill, its cell's values or a blend, as above. A blend of finite values is the weighted sum, or the nearer end of the corners' range if the sum is beyond it. Any other blend is NaN.
+
 **For coordinates up to 1e24 and tolerances from 1e-24 to 1e24,** since the prover can't follow rounding much beyond those:
 - A position is `:outside` only if every point of every cell is over 0.9 of the tolerance from it, however warped or folded the cells are, and however few the iterations.
 - If it's `:inside`, every lower-numbered cell is either that far from it too, or failed to converge.
+- With a reach from 1e-24 to 1e23, a position is `:missed` only if every point of every cell is over 0.9 of the reach from it, however warped the cells are, and however few the iterations.
 - The weights are the usual shape functions of the local coordinates. Blending a field by them interpolates it there, within 2e-14 of its largest value at the cell's corners, if that's from 1e-24 to 1e24.
 
-A cell's points are those that src/interpolation.stet interpolates between its corners. That's done in floats too, so these say little of a tolerance that's under about 1e-14 of a cell's size. The lemmas are in src/proofs/.
+A cell's points are those that src/interpolation.stet interpolates between its corners. That's done in floats too, so these say little of a tolerance or a reach that's under about 1e-14 of a cell's size. The lemmas are in src/proofs/.
 
-**Checked on every call:** a cell accepts a position only after blending its corners by the weights, and finding the result within the tolerance.
+**Checked on every call:** a cell accepts a position only after blending its corners by the weights, and finding the result within the tolerance. A position is only snapped after the same test against the reach.
 
 **Only tested,** on warped, folded, collapsed and very thin cells:
 - Newton's method converges, so that a cell accepts its own points and rules out the others. In cells that are folded by joining corners, up to a few points in a million need more than the default iterations. That can rise to a few in a hundred in a pyramid that's flattened onto a twisted base, and to a few in ten thousand in a needle that's a billion times as long as it's wide. The proofs would allow `:not_converged` for any position in a cell's box, so long as its candidate is beyond the tolerance.
@@ -100,4 +169,7 @@ A cell's points are those that src/interpolation.stet interpolates between its c
 - An outside position's candidate is under 0.1% farther off than the mesh's nearest point, apart from rounding. A cell that's folded almost flat can run out of iterations first, and nothing reports that, though it does no worse than its nearest corner.
 - On square and mildly warped cells, the candidate is the nearest point itself, in the lowest-numbered of equally near cells. A warped cell can miss a point that's under 0.1% nearer, and so lose a tie.
 - The mesh's units don't change a position's cell or weights, for meshes from 1e-137 to 1e49 across.
+- A position is snapped whenever `locate`'s candidate is within a reach that isn't 0. The proofs would allow `:missed` if the mesh is over 0.9 of the reach away, or at sizes beyond those above.
+- With the default options, a transfer decides every position beside an ordinary twisted cell, at any reach.
+- A transfer's counts are right, and `greatest_snap` is the distance of one of its snaps, or 0 if there's none.
 - Sorting a million boxes doesn't run out of stack.
