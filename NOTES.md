@@ -1,10 +1,10 @@
 # Notes
 
 ## Open questions
-None.
+- Should a row lose every weight under a millionth, even if it then gives back a different point? The ticket says that those can go, but rules 1 and 2 have to hold of a row's weights too. In the strip, (0.000001, 0, 0) has a weight of 5e-7 at point 1, and without that it's 25,000 tolerances off. So today such a weight stays, and a larger tolerance lets it go.
 
 ## Rules that must always hold
-1. The weights that I get are never negative, and sum to one.
+1. The weights that I get, in a location or in its row, are never negative, and sum to one.
 2. When my point is found, blending the cell's corners by those weights gives it back, within the tolerance.
 3. My point goes to the lowest-numbered cell that accepts it.
 4. A hint never changes my answer.
@@ -14,6 +14,8 @@ None.
 8. A transfer's reach never changes the answer for a position that's inside, and nothing is snapped from beyond the reach.
 9. I'm never told that a position is missed when a cell comes within 0.9 of the reach, however warped the cell is and however few the iterations.
 10. A transferred value never leaves the range of the finite corner values that it was blended from.
+11. A row names only corners of its position's cell, and none twice.
+12. Every point whose weight is a millionth or more is in its position's row.
 
 ## Other rules
 - The tolerance is a distance in the mesh's units, and not a margin on local coordinates.
@@ -32,3 +34,5 @@ None.
 - An outside position that can be neither snapped nor shown to be missed is not converged, and has `locate`'s candidate. That never happens with a reach that's no more than the tolerance, or beside ordinary twisted cells with the default options.
 - A field at the points has values for every point, even one that no cell uses.
 - A NaN or an infinity at any corner of a position's cell makes that component NaN, whatever its weight. On the cells, they're passed on unchanged.
+- A repeated corner's weights are added up before they're compared with a millionth.
+- Clutter leaves a row lightest first, and equal weights leave or stay together. So a weight stays if a lighter one has to, even if the row could do without it.
