@@ -3,7 +3,7 @@
 
 pub module
 
-part search, snap, transfer
+part rows, search, snap, transfer
 
 import vectors { Axis }
 import ./src/box_tree { BoxTree, Walk }

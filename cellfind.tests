@@ -919,3 +919,49 @@ test "a transfer's errors say what was expected" {
   expect "{FieldError.no_components(0)}" == "expected a field of at least 1 component, but got 0"
   expect "{BadReach { reach: -1.0 }}" == "the reach is -1, and has to be from 0 to {max_coordinate}"
 }
+
+fn Mesh.row_at(self, position: Point, reach: F64 = 0.0) -> Row {
+  Transfer(self, [position], reach).rows()[0]
+}
+
+fn expect_row(row: Row, expected: [(Int, F64)]) {
+  expect row.map(entry => entry.point) == expected.map(((point, _)) => point)
+  for at, (_, weight) in expected { expect (row[at].weight - weight).abs() <= 1e-14 }
+}
+
+test "a transfer has a row for each position, by rising point number" {
+  rows = Transfer(strip(), five_positions, 0.5).rows()
+  expect rows.size == 5
+  expect_row(rows[0], [(0, 0.25), (1, 0.25), (2, 0.25), (3, 0.25)])
+  expect_row(rows[1], [(1, 0.4375), (2, 0.4375), (4, 0.0625), (5, 0.0625)])
+  expect_row(rows[2], [(1, 0.65625), (2, 0.21875), (4, 0.09375), (5, 0.03125)])
+  expect_row(rows[3], [(2, 1.0)])
+  expect rows[4].is_empty()
+  expect Transfer(strip(), [], 0.0).rows().is_empty()
+}
+
+test "a row leaves out a weight of zero, and keeps one of two millionths" {
+  expect_row(strip().row_at(vec3(2.0, 0.5, 0.0)), [(1, 0.75), (2, 0.25)])
+  row = strip().row_at(vec3(1.0 / 262144.0, 0.0, 0.0))
+  expect_row(row, [(0, 524287.0 / 524288.0), (1, 1.0 / 524288.0)])
+}
+
+fn pyramid(options: Options = Options {}) -> Mesh {
+  Mesh(strip().points[..4] + [vec3(1.0, 1.0, 2.0)], [:brick([0, 1, 2, 3, 4, 4, 4, 4])], options)
+}
+
+test "a repeated corner is listed once, with its weights added up" {
+  triangle = Mesh(strip().points, [:quad([0, 1, 2, 2])])
+  expect_row(triangle.row_at(vec3(1.5, 1.0, 0.0)), [(0, 0.25), (1, 0.25), (2, 0.5)])
+
+  row = pyramid().row_at(vec3(1.0, 1.0, 1.0))
+  expect_row(row, [(0, 0.125), (1, 0.125), (2, 0.125), (3, 0.125), (4, 0.5)])
+  expect_row(pyramid().row_at(vec3(1.0, 1.0, 2.0)), [(4, 1.0)])
+}
+
+test "a position that didn't converge has an empty row" {
+  mesh = lone_cell(twisted_brick, Options { max_iterations: 1 })
+  transfer = Transfer(mesh, [vec3(0.5, 0.5, 0.5)], 10.0)
+  expect transfer.outcomes[0] is :not_converged(_)
+  expect transfer.rows().size == 1 and transfer.rows()[0].is_empty()
+}
