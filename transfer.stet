@@ -75,7 +75,10 @@ pub fn Transfer.new(mesh: Mesh, positions: [Point], reach: F64) -> Transfer
   Transfer {
     counts: counts_of(outcomes),
     greatest_snap: greatest_snap(outcomes),
-    sources: outcomes.map(outcome => mesh.source_of(outcome)),
+    sources: List.filled_by(
+      outcomes.size,
+      at => mesh.source_of(outcomes[at], positions[at], reach),
+    ),
     point_count: mesh.points.size,
     cell_count: mesh.cells.size,
     outcomes,
@@ -164,9 +167,16 @@ pub fn Transfer.apply(self, field: Field, fill: F64) -> List<F64> fails FieldErr
 }
 
 // What a position takes its values from. With these, a transfer doesn't need the mesh again.
-data Source { number: Int, cell: Cell, weights: List<F64> }
+data Source {
+  number: Int,
+  cell: Cell,
+  weights: List<F64>,
 
-fn Mesh.source_of(self, outcome: Placement) -> Source? {
+  // The position's row leaves out the points that weigh less than this.
+  cutoff: F64,
+}
+
+fn Mesh.source_of(self, outcome: Placement, position: Point, reach: F64) -> Source? {
   proved require @has_location_of(outcome)
 
   claim never panics
@@ -180,6 +190,7 @@ fn Mesh.source_of(self, outcome: Placement) -> Source? {
       number: found.cell,
       cell: @cells[found.cell],
       weights: found.weights,
+      cutoff: @cutoff_for(outcome, position, reach),
     }
     :missed | :not_converged(_) => none
   }
