@@ -61,7 +61,7 @@ fn Mesh.cutoff_for(self, outcome: Placement, position: Point, reach: F64) -> F64
   var cutoff = 0.0
   for entry in full {
     if cutoff < entry.weight < clutter_limit
-        and @gives_back(shortened(full, entry.weight), outcome, position, reach) {
+        and @gives_back(shortened(copy full, entry.weight), outcome, position, reach) {
       cutoff = entry.weight
     }
   }

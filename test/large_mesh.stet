@@ -1,7 +1,7 @@
 // Probes two meshes of a million cells, checks every answer, and prints how long each kind of query
 // takes. One is a twisted block, and the other a curved boundary layer of very thin cells.
 
-import cellfind { Cell, Field, Mesh, Outcome, Point, Transfer }
+import cellfind { Cell, Field, Mesh, Outcome, Placement, Point, Row, RowEntry, Transfer }
 import random { Rng }
 import vectors { vec3 }
 
@@ -46,6 +46,8 @@ fn probe_mesh(name: Str, warp: fn(Point) -> Point, count: Size) {
   time("outside", mesh, List.filled_by(count / 10, _ => {
     Probe { position: warp(vec3(rng.float(), rng.float(), 3.0)), cell: none }
   }))
+
+  time_own_points(mesh, count)
 }
 
 // Picks a point of the cell that's clear of its faces.
@@ -85,6 +87,8 @@ fn time_transfer(mesh: Mesh, positions: [Point], located: [Outcome], reach: F64)
   middle = Clock.monotonic()
   moved = transfer.apply(Field { site: :points, components: 3, values }, F64.nan())
   end = Clock.monotonic()
+  rows = transfer.rows()
+  listing = micros_each(Clock.monotonic() - end, positions.size)
 
   for at, position in positions {
     gap = (vec3(moved[3 * at], moved[3 * at + 1], moved[3 * at + 2]) - position).length()
@@ -97,13 +101,42 @@ fn time_transfer(mesh: Mesh, positions: [Point], located: [Outcome], reach: F64)
     }
 
     if not is_right { panic("a position was transferred wrongly") }
+    if not is_right_row(mesh, rows[at], transfer.outcomes[at], position) {
+      panic("a position has the wrong row")
+    }
   }
 
   placing = micros_each(middle - start, positions.size)
   applying = micros_each(end - middle, positions.size)
   Console.print(
-    "    within {reach}: {placing} us to transfer, and {applying} to apply 3 components"
+    "    within {reach}: {placing} us to transfer, {applying} to apply 3 components, {listing} a row"
   )
+}
+
+fn is_right_row(mesh: Mesh, row: Row, placement: Placement, position: Point) -> Bool {
+  :inside(found) | :snapped(found) = placement else return row.is_empty()
+
+  var blended = Point.zero()
+  for entry in row { blended += mesh.points[entry.point] * entry.weight }
+  distance = if placement is :inside(_) { 0.0 } else { found.distance }
+  row.sum(entry => entry.weight).is_near(1.0, 1e-14)
+    and (blended - position).length().is_near(distance, mesh.tolerance)
+}
+
+// Rounding leaves specks of weight on the other corners of these positions' cells.
+fn time_own_points(mesh: Mesh, count: Size) {
+  start = Clock.monotonic()
+  transfer = Transfer(mesh, mesh.points[..count], 0.0)
+  middle = Clock.monotonic()
+  rows = transfer.rows()
+  end = Clock.monotonic()
+
+  for point, row in rows {
+    if row != [RowEntry { point, weight: 1.0 }] { panic("a point's own row has clutter") }
+  }
+
+  (placing, listing) = (micros_each(middle - start, count), micros_each(end - middle, count))
+  Console.print("  its own points: {placing} us to transfer, {listing} a row")
 }
 
 fn is_expected(outcome: Outcome, probe: Probe) -> Bool {
