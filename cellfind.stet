@@ -3,7 +3,7 @@
 
 pub module
 
-part rows, search, snap, transfer
+part rows, search, snap, transfer, src/proofs/totals
 
 import vectors { Axis }
 import ./src/box_tree { BoxTree, Walk }

@@ -41,7 +41,7 @@ pub type Transfer {
   claim @sources.size == @outcomes.size
   claim every at, source in @sources { is_source_for(source, @outcomes[at]) }
   claim every source in @sources {
-    if source is some(found) { found.fits(@point_count, @cell_count) }
+    if source is some(found) { found.fits(@point_count, @cell_count) and found.can_list() }
   }
 
 // Places each position in the mesh, and snaps to it those that are outside by up to `reach`.
@@ -57,6 +57,12 @@ pub fn Transfer.new(mesh: Mesh, positions: [Point], reach: F64) -> Transfer
   }
 
   claim if succeeds { result.is_from(mesh) }
+  claim if succeeds {
+    every at, source in result.sources {
+      mesh.has_safe_cutoff(source, result.outcomes[at], positions[at], reach)
+    }
+  }
+
   claim if succeeds {
     every outcome in result.outcomes {
       if outcome is :snapped(found) { found.distance <= result.greatest_snap <= reach }
@@ -180,7 +186,7 @@ fn Mesh.source_of(self, outcome: Placement, position: Point, reach: F64) -> Sour
   proved require @has_location_of(outcome)
 
   claim never panics
-  claim is_source_for(result, outcome)
+  claim is_source_for(result, outcome) and @has_safe_cutoff(result, outcome, position, reach)
   claim if result is some(found) {
     found.fits(@points.size, @cells.size) and found.cell == @cells[found.number]
   }
@@ -261,6 +267,7 @@ spec fn Mesh.has_location_of(self, outcome: Placement) -> Bool {
     0 <= found.cell < @cells.size
       and found.weights.size == @cells[found.cell].corners().size
       and are_shares(found.weights)
+      and make_a_whole(found.weights)
   }
 }
 
@@ -336,7 +343,12 @@ proof fn Mesh.weights_are_shares(self, location: Location, position: Point) {
   require @describes(location, position)
 
   claim are_shares(location.weights)
+    and make_a_whole(location.weights)
     and location.weights.size == @cells[location.cell].corners().size
 
   shape.no_weight_is_over_one(shape_of(@cells[location.cell]), location.local)
+  prove make_a_whole(location.weights) by {
+    cases shape_of(@cells[location.cell])
+    unfold total_of(location.weights, location.weights.size) 9
+  }
 }
