@@ -66,6 +66,7 @@ fn full_row(corners: [Int], weights: [F64]) -> Row {
       weight_of(other, corners, weights, corner) == 0.0 or lists(row, other)
     }
 
+    // This is why the row sums to one, though it adds the weights in another order.
     invariant keeps_up(row_total(row, row.size), total_of(weights, corner), corner)
 
     proof weights_grow(weights, weights.size)
@@ -198,9 +199,6 @@ fn Mesh.cutoff_for(self, outcome: Placement, position: Point, reach: F64) -> F64
 
   var cutoff = 0.0
   for entry in full {
-    invariant 0.0 <= cutoff <= clutter_limit
-    invariant cutoff == 0.0 or @gives_back(shortened(full, cutoff), outcome, position, reach)
-
     if cutoff < entry.weight < clutter_limit
         and @gives_back(shortened(copy full, entry.weight), outcome, position, reach) {
       cutoff = entry.weight

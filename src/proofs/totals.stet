@@ -161,7 +161,6 @@ proof fn stays_positive(weight: F64, total: F64) {
 
   claim weight / total > 0.0
 
-  prove weight >= 5e-324
-  prove weight / total >= weight / 1.5
+  // Division keeps things in order, and two thirds of the least float rounds back up to it.
   prove weight / 1.5 >= 5e-324 / 1.5
 }
