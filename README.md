@@ -1,5 +1,5 @@
 # cellfind
-A Stet package that finds which cell of a mesh holds a point, even when the cells have twisted sides. It returns the cell, the point's local coordinates in it, and the weights that blend values at its corners. A mesh may mix quadrilaterals, wedges and bricks. It also [transfers fields](#transfers) to other positions, such as another mesh's nodes.
+A Stet package that finds which cell of a mesh holds a point, even when the cells have twisted sides. It returns the cell, the point's local coordinates in it, and the weights that blend values at its corners. A mesh may mix quadrilaterals, wedges and bricks. It also [transfers fields](#transfers) to other positions, such as another mesh's nodes, or lists the [rows](#rows) of the sparse matrix that does so.
 
 Add it to your project with `stet add DIR local/cellfind`, where DIR is this folder.
 
@@ -77,6 +77,7 @@ That prints:
 | `transfer.counts` | How many are `inside`, `snapped`, `missed` and `not_converged`. |
 | `transfer.greatest_snap` | The greatest distance that a position was snapped, or 0 if none was. |
 | `transfer.apply(field, fill)` | The first position's components, then the second's, and so on. It fails with a `FieldError` if the field has no components, or the wrong number of values. |
+| `transfer.rows()` | A [`Row`](#rows) of points and weights for each position, in the order given. |
 
 | Placement | Meaning |
 |-|-|
@@ -98,6 +99,38 @@ An inside position costs about what `locate` does, and a snapped one somewhat mo
 | A twisted block of a million cells | 3 to 7 µs | 50 to 65 µs from far off, with a reach of 1e50 | 0.2 µs |
 
 Applying a field of three components takes 0.05 to 0.35 µs for each of 200,000 positions in that block.
+
+## Rows
+A transfer's rows are its weights as a sparse matrix, which you can store and apply yourself. There's one for each position, and it lists a `RowEntry { point, weight }` for each point that the position needs, by rising point number.
+
+```stet
+import vectors { vec3 }
+import local/cellfind { Mesh, Transfer }
+
+fn main() {
+  points = [vec3(0.0, 0.0, 0.0), vec3(2.0, 0.0, 0.0), vec3(2.0, 2.0, 0.0)]
+  triangle = Mesh(points, [:quad([0, 1, 2, 2])])
+
+  nodes = [vec3(1.5, 1.0, 0.0), vec3(2.0, 1e-13, 0.0), vec3(9.0, 1.0, 0.0)]
+  for node, row in Transfer(triangle, nodes, 0.0).rows() {
+    entries = row.map(entry => "{entry.point}: {entry.weight}").join(", ")
+    Console.print("node {node} has [{entries}]")
+  }
+}
+```
+That prints:
+```text
+node 0 has [0: 0.25, 1: 0.25, 2: 0.5]
+node 1 has [1: 1]
+node 2 has []
+```
+- A missed or unconverged position has an empty row. Any other row's weights come from its location, and sum to one.
+- A point that's several corners of the cell is listed once, with their weights added up. A weight of zero is never listed, and one of a millionth or more always is.
+- A weight under a millionth is clutter. It's left out, lightest first, and the rest are scaled up to sum to one, so long as the row still blends its points to within the tolerance of the position. A snapped position's row has to stay within the tolerance of the point that it was snapped to, and within the reach of the position.
+
+So rounding's specks go, and a weight that says where a position really is stays. A larger `tolerance` lets more go. `outcomes` and `apply` keep every weight, so applying a row yourself can differ from `apply` by what was left out. It also lacks `apply`'s fill, and its care for rounding and NaN.
+
+`rows` searches nothing and doesn't need the mesh. It takes 0.1 to 0.2 µs for each position in the block of a million cells.
 
 ## Cells
 Points and cells are numbered from 0. A cell lists its corners in this order, going around either way. Repeat a corner to make a triangle, a pyramid or a tetrahedron.
@@ -151,6 +184,9 @@ These take floating-point rounding into account, and hold for as long as memory 
 - An outside position is only unconverged if `locate`'s candidate is beyond the reach, and the reach is beyond the tolerance.
 - No snap is greater than `greatest_snap`, which is no greater than the reach.
 - `apply` gives each position the fill, its cell's values or a blend, as above. A blend of finite values is the weighted sum, or the nearer end of the corners' range if the sum is beyond it. Any other blend is NaN.
+- `rows` always ends and never panics. It gives each position a row, which is empty just if the position is missed or unconverged.
+- A row names only corners of its position's cell, in rising order, and none twice. It has every point whose corners' weights add up to a millionth or more.
+- A row's weights are over zero, and sum to one within 2e-13 unless it's empty. They're the location's weights added up by point, and all scaled alike by about 1e-5 at most.
 
 **For coordinates up to 1e24 and tolerances from 1e-24 to 1e24,** since the prover can't follow rounding much beyond those:
 - A position is `:outside` only if every point of every cell is over 0.9 of the tolerance from it, however warped or folded the cells are, and however few the iterations.
@@ -160,7 +196,7 @@ These take floating-point rounding into account, and hold for as long as memory 
 
 A cell's points are those that src/interpolation.stet interpolates between its corners. That's done in floats too, so these say little of a tolerance or a reach that's under about 1e-14 of a cell's size. The lemmas are in src/proofs/.
 
-**Checked on every call:** a cell accepts a position only after blending its corners by the weights, and finding the result within the tolerance. A position is only snapped after the same test against the reach.
+**Checked on every call:** a cell accepts a position only after blending its corners by the weights, and finding the result within the tolerance. A position is only snapped after the same test against the reach. A row only differs from the location's own weights after its points were blended, and found within the tolerance and any reach as [above](#rows).
 
 **Only tested,** on warped, folded, collapsed and very thin cells:
 - Newton's method converges, so that a cell accepts its own points and rules out the others. In cells that are folded by joining corners, up to a few points in a million need more than the default iterations. That can rise to a few in a hundred in a pyramid that's flattened onto a twisted base, and to a few in ten thousand in a needle that's a billion times as long as it's wide. The proofs would allow `:not_converged` for any position in a cell's box, so long as its candidate is beyond the tolerance.
@@ -172,4 +208,6 @@ A cell's points are those that src/interpolation.stet interpolates between its c
 - A position is snapped whenever `locate`'s candidate is within a reach that isn't 0. The proofs would allow `:missed` if the mesh is over 0.9 of the reach away, or at sizes beyond those above.
 - With the default options, a transfer decides every position beside an ordinary twisted cell, at any reach.
 - A transfer's counts are right, and `greatest_snap` is the distance of one of its snaps, or 0 if there's none.
+- Clutter does leave a row, so that with the default options each of a warped mesh's own points has a single weight of 1. The proofs would allow it all to stay.
+- A row sums to one within 1e-14. One that leaves nothing out has exactly the location's weights added up by point, and blends to the same point apart from rounding.
 - Sorting a million boxes doesn't run out of stack.

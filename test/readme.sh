@@ -1,11 +1,12 @@
 #!/bin/sh
-# Runs README.md's example of a transfer, and checks that it prints what README.md says it does.
+# Runs README.md's examples of a transfer and of its rows, and checks that each prints what
+# README.md says it does.
 set -eu
 
-# Prints the first block in this language under "Transfers".
+# Prints the first block in the language $2 under the heading $1.
 block() {
-  awk -v start="\`\`\`$1" '
-    /^## Transfers/ { in_section = 1 }
+  awk -v heading="## $1" -v start="\`\`\`$2" '
+    $0 == heading { in_section = 1 }
     in_block && /^```/ { exit }
     in_block { print }
     in_section && $0 == start { in_block = 1 }
@@ -14,6 +15,8 @@ block() {
 
 mkdir -p tmp
 trap 'rm -f tmp/readme.stet tmp/readme.out' EXIT
-block stet | sed 's|local/cellfind|cellfind|' > tmp/readme.stet
-stet run tmp/readme.stet > tmp/readme.out
-block text | diff - tmp/readme.out
+for heading in Transfers Rows; do
+  block $heading stet | sed 's|local/cellfind|cellfind|' > tmp/readme.stet
+  stet run tmp/readme.stet > tmp/readme.out
+  block $heading text | diff - tmp/readme.out
+done
