@@ -1,4 +1,3 @@
-import arrays
 import random { Rng }
 import vectors { vec3 }
 import ./src/samples { plain_position, random_local, random_offset, warped_corners }
@@ -1074,14 +1073,15 @@ test "a row sums to one and gives its position back, whatever it leaves out" (se
   var rng = random.new(seed)
   block = mixed_mesh(edit rng, 0.3)
   (kept, joined) = (rng.below(block.points.size), rng.below(4))
-  collapsed: Cell = :brick(arrays.map([0, 1, 5, 4, 16, 17, 21, 20], point => {
-    if point % 4 == joined or point == 21 { kept } else { point }
-  }))
+  var corners = [0, 1, 5, 4, 16, 17, 21, 20]
+  for edit point in corners {
+    if point % 4 == joined or point == 21 { point = kept }
+  }
 
   scale = vec3(1.0, 1.0, F64(1).ldexp(-rng.below(20)))
   tolerance = if rng.chance(0.5) { none } else { F64(1).ldexp(-rng.between(10, 44)) }
   points = block.points.map(point => point.times(scale))
-  mesh = Mesh(points, [collapsed] + block.cells[..8], Options { tolerance })
+  mesh = Mesh(points, [:brick(corners)] + block.cells[..8], Options { tolerance })
   positions = List.filled_by(40, _ => {
     mesh.random_probe(edit rng).position + random_offset(edit rng, F64(1).ldexp(-rng.below(50)))
   })
