@@ -163,51 +163,56 @@ On one core, a million cells are indexed in half a second. A query in a twisted 
 A distant position can take much longer, since every cell is searched whose box is nearer than the candidate. Straight out from a tilted sheet of 250,000 quadrilaterals, a query takes 3 ms at one sheet's width, and 300 ms at a hundred.
 
 ## What's proved
-These take floating-point rounding into account, and hold for as long as memory lasts.
+The proofs show that you can trust `:inside` and `:outside`, but they'd allow `:not_converged` even for a position that's in a cell. That the search converges is [only tested](#only-tested). So is how close a candidate or a snapped point comes to being the mesh's nearest.
 
-**For every mesh and position:**
-- `Mesh` fails only for a missing point, or a corner or an option that's out of range, and always for those. It keeps the points, cells and options that it's given, and its default tolerance is the one above.
-- `locate` and `locate_all` always end, never panic, and fail only for a position that's out of range. `Mesh` ends too, and could only panic by running out of stack as it sorts the boxes. `blend` only panics on arguments that don't fit the mesh.
-- A cell never has more than 2,000 pieces waiting between steps, however large `max_iterations` is.
-- Every location's local coordinates are within its cell. Its weights are never negative, and sum to one within 1e-14. Its distance is that from the position to the cell's corners blended by those weights.
-- The tree misses no cell whose bounding box has the position. If any of those cells accepts the position, it goes to the lowest-numbered one that does.
-- A hint never changes what `locate` returns, even where cells overlap or the hint names no cell.
-- The outcome is `:outside` only if all of those cells ruled the position out. It has a candidate unless the mesh has no cells.
-- If none accepted the position and one failed to converge, it's `:not_converged`. No other unconverged cell found a point that's nearer than the candidate by more than the tolerance, and no lower-numbered one found a point as near.
-- A `:not_converged` candidate is farther off than the tolerance. So is that of any unconverged cell that gave way to another.
-- `blend` returns the sum of each weight times the value at its corner.
+The proofs take floating-point rounding into account. A rule marked † is proved for coordinates up to 1e24, and a tolerance from 1e-24 to 1e24. It says little if the tolerance or the reach is under about 1e-14 of a cell's size, where rounding blurs the cell itself. The lemmas are in src/proofs/.
 
-**For every transfer:**
-- `Transfer` and `apply` always end and never panic. `Transfer` fails just for a reach or a position that's out of range, and `apply` just for a field with no components or the wrong number of values.
+### Locating a position
+- A position is never `:outside` if a cell comes within 0.9 of the tolerance, however warped the cell is and however few the iterations. †
+- An `:inside` position goes to the lowest-numbered cell that accepts it. A lower-numbered cell that comes within 0.9 of the tolerance is passed over only if it failed to converge, and you aren't told when that happens. †
+- A hint never changes what `locate` returns.
+- A position is `:not_converged` just when no cell accepts it, and one couldn't rule it out. Its candidate is beyond the tolerance. It's the nearest that those cells found, give or take the tolerance, and a tie goes to the lowest-numbered.
+- An `:outside` position has a candidate, unless the mesh has no cells.
+
+### Weights
+- A location's local coordinates are within its cell. Its weights are never negative, and sum to one within 1e-14.
+- Its `distance` is how far the position is from the cell's corners blended by those weights.
+- `blend` returns the sum of each weight times the value at its corner. That's the usual interpolation between the corners, to within 2e-14 of the largest of their values, if that's from 1e-24 to 1e24 in size.
+
+### A transfer's outcomes and values
 - A position is inside just when `locate` says so, and has the same location, whatever the reach. If `locate` doesn't converge, nor does the transfer, and it has the same candidate.
-- A snapped position is outside, and its location is a point of the mesh that's no farther off than the reach. If it's snapped and `locate`'s candidate is that near, it has that location. With a reach of 0, every outside position is missed.
-- An outside position is only unconverged if `locate`'s candidate is beyond the reach, and the reach is beyond the tolerance.
-- No snap is greater than `greatest_snap`, which is no greater than the reach.
-- `apply` gives each position the fill, its cell's values or a blend, as above. A blend of finite values is the weighted sum, or the nearer end of the corners' range if the sum is beyond it. Any other blend is NaN.
-- `rows` always ends and never panics. It gives each position a row, which is empty just if the position is missed or unconverged.
-- A row names only corners of its position's cell, in rising order, and none twice. It has every point whose corners' weights add up to a millionth or more.
-- A row's weights are over zero, and sum to one within 2e-13 unless it's empty. They're the location's weights added up by point, and all scaled alike by about 1e-5 at most.
+- A snapped position is outside, and its location is a point of the mesh within the reach. That's `locate`'s candidate, if the candidate is so near. No snap is greater than `greatest_snap`.
+- A position is never `:missed` if a cell comes within 0.9 of the reach, for a reach from 1e-24 to 1e23. † With a reach of 0, every outside position is missed.
+- An outside position is only left unconverged if its candidate is beyond the reach, and the reach is beyond the tolerance.
+- `apply` gives each position the fill, its cell's values or a blend, as [above](#transfers). A blend is the weighted sum, kept within the range of the corners' values. It's NaN just if one of those is NaN or infinite.
 
-**For coordinates up to 1e24 and tolerances from 1e-24 to 1e24,** since the prover can't follow rounding much beyond those:
-- A position is `:outside` only if every point of every cell is over 0.9 of the tolerance from it, however warped or folded the cells are, and however few the iterations.
-- If it's `:inside`, every lower-numbered cell is either that far from it too, or failed to converge.
-- With a reach from 1e-24 to 1e23, a position is `:missed` only if every point of every cell is over 0.9 of the reach from it, however warped the cells are, and however few the iterations.
-- The weights are the usual shape functions of the local coordinates. Blending a field by them interpolates it there, within 2e-14 of its largest value at the cell's corners, if that's from 1e-24 to 1e24.
+### A transfer's rows
+- Each position has a row, which is empty just if the position is missed or unconverged.
+- A row names only corners of its position's cell, in rising order, and none twice. It has every point whose weight is a millionth or more.
+- A row's weights are over zero, and sum to one within 2e-13. They're the location's weights added up by point, and then scaled alike, which changes them by about 0.001% at most.
 
-A cell's points are those that src/interpolation.stet interpolates between its corners. That's done in floats too, so these say little of a tolerance or a reach that's under about 1e-14 of a cell's size. The lemmas are in src/proofs/.
+### Errors and limits
+- `Mesh`, `locate`, `locate_all` and `Transfer` fail just for a missing point, or for a corner, an option, a position or a reach that's out of range. `apply` fails just for a field with no components or the wrong number of values.
+- Those calls and `rows` always end, though nothing is proved of how long they take. None panics while memory lasts, except that `Mesh` could run out of stack. `blend` panics only on arguments that don't fit the mesh.
+- A mesh keeps the points, cells and options that it's given, and its default tolerance is the one [above](#options).
+- The search of a cell never has more than 2,000 pieces waiting between steps, however large `max_iterations` is.
 
-**Checked on every call:** a cell accepts a position only after blending its corners by the weights, and finding the result within the tolerance. A position is only snapped after the same test against the reach. A row only differs from the location's own weights after its points were blended, and found within the tolerance and any reach as [above](#rows).
+### Checked on every call
+These hold because the code measures its answer before it gives it.
+- An inside position's weights blend its cell's corners to within the tolerance of the position. A snapped one's blend them to within the reach.
+- A row only loses its clutter if it then still blends its points to within the tolerance and any reach, as [above](#rows).
 
-**Only tested,** on warped, folded, collapsed and very thin cells:
-- Newton's method converges, so that a cell accepts its own points and rules out the others. In cells that are folded by joining corners, up to a few points in a million need more than the default iterations. That can rise to a few in a hundred in a pyramid that's flattened onto a twisted base, and to a few in ten thousand in a needle that's a billion times as long as it's wide. The proofs would allow `:not_converged` for any position in a cell's box, so long as its candidate is beyond the tolerance.
-- With the default options, a position beside an ordinary twisted cell is `:inside` or `:outside`, however near it is to the edge of the tolerance.
-- A point of a cell is never outside at sizes beyond those above, or with a tolerance finer than rounding.
-- An outside position's candidate is under 0.1% farther off than the mesh's nearest point, apart from rounding. A cell that's folded almost flat can run out of iterations first, and nothing reports that, though it does no worse than its nearest corner.
-- On square and mildly warped cells, the candidate is the nearest point itself, in the lowest-numbered of equally near cells. A warped cell can miss a point that's under 0.1% nearer, and so lose a tie.
-- The mesh's units don't change a position's cell or weights, for meshes from 1e-137 to 1e49 across.
-- A position is snapped whenever `locate`'s candidate is within a reach that isn't 0. The proofs would allow `:missed` if the mesh is over 0.9 of the reach away, or at sizes beyond those above.
-- With the default options, a transfer decides every position beside an ordinary twisted cell, at any reach.
+### Only tested
+The tests use warped, folded, collapsed and very thin cells.
+- **The search converges,** so that a cell accepts its own points and rules out the others. With the default options, every position beside an ordinary twisted cell is decided, even at the edge of the tolerance, and at any reach. In these cells, some points need more than the default iterations:
+  - up to a few in a million, in a cell that's folded by joining corners
+  - up to a few in ten thousand, in a needle that's a billion times as long as it's wide
+  - up to a few in a hundred, in a pyramid that's flattened onto a twisted base.
+- **An outside position's candidate is close to the nearest.** It's under 0.1% farther off than the mesh's nearest point, apart from rounding. On square and mildly warped cells it's that very point, in the lowest-numbered of equally near cells. A cell that's folded almost flat can give a worse candidate without warning, though no worse than its nearest corner.
+- A position is snapped whenever `locate` says that it's outside, with a candidate within a reach that isn't 0. The proofs would allow `:missed` from 0.9 of the reach on.
 - A transfer's counts are right, and `greatest_snap` is the distance of one of its snaps, or 0 if there's none.
-- Clutter does leave a row, so that with the default options each of a warped mesh's own points has a single weight of 1. The proofs would allow it all to stay.
+- Clutter does leave a row. With the default options, each of a warped mesh's own points has a row with one entry.
 - A row sums to one within 1e-14. One that leaves nothing out has exactly the location's weights added up by point, and blends to the same point apart from rounding.
-- Sorting a million boxes doesn't run out of stack.
+- A point of a cell is never outside, even at sizes that † leaves out, or with a tolerance finer than rounding.
+- The mesh's units don't change a position's cell or weights, for meshes from 1e-137 to 1e49 across.
+- `Mesh` doesn't run out of stack on a million cells.
