@@ -823,11 +823,33 @@ test "a field at the points is blended, one component at a time" {
   ])
 }
 
-test "a corner that isn't finite gives NaN, even with a weight of zero" {
-  values = [1.0, 1.0, each(F64.nan(), F64.infinity()), 1.0, 1.0, 1.0]
-  transfer = Transfer(strip(), [Point.zero()], 0.0)
-  expect transfer.outcomes[0] is :inside(found) and found.weights[2] == 0.0
-  expect_values(transfer.apply(Field { site: :points, values }, -1.0), [F64.nan()])
+fn square() -> Mesh { lone_cell(strip().points[..4]) }
+
+test "a corner that isn't finite doesn't spread to the cell's other corners" {
+  values = [1.0, 2.0, each(F64.nan(), F64.infinity()), 4.0]
+  moved = Transfer(square(), square().points, 0.0).apply(Field { site: :points, values }, -1.0)
+  expect moved[..2] == [1.0, 2.0] and moved[2].is_nan() and moved[3] == 4.0
+}
+
+test "a NaN only reaches the positions whose rows have its point, and only in its component" {
+  nan = F64.nan()
+  field = Field {
+    site: :points,
+    components: 2,
+    values: [1.0, 10.0, 2.0, 20.0, nan, 30.0, 4.0, 40.0],
+  }
+
+  (x, y, points, expected) = each(
+    (1.0, 0.0, 2, [1.5, 15.0]),
+    (1.0, 1e-13, 2, [1.5, 15.0]),
+    (1.0, -0.25, 2, [1.5, 15.0]),
+    (1.0, 1e-7, 4, [nan, 15.000001]),
+    (1.0, 1.0, 4, [nan, 25.0]),
+  )
+
+  transfer = Transfer(square(), [vec3(x, y, 0.0)], 0.5)
+  expect transfer.rows()[0].map(entry => entry.point) == [0, 1, 2, 3][..points]
+  expect_values(transfer.apply(field, -1.0), expected)
 }
 
 test "a field on the cells is passed on unchanged" {
