@@ -1116,3 +1116,42 @@ test "a row sums to one and gives its position back, whatever it leaves out" (se
     mesh.expect_row_of(row, transfer.outcomes[at], positions[at], reach)
   }
 }
+
+// The positions are near faces, edges and corners, where a row leaves some of its cell's points
+// out.
+test "a field with gaps is blended by each position's row, and is NaN just if that has one" (
+  seed: u32,
+) {
+  var rng = random.new(seed)
+  block = mixed_mesh(edit rng, 0.2)
+  tolerance = if rng.chance(0.5) { none } else { F64(1).ldexp(-rng.between(10, 44)) }
+  cells: List<Cell> = [:brick([0, 1, 5, 4, 21, 21, 21, 21])]
+  mesh = Mesh(block.points, cells + block.cells[..8], Options { tolerance })
+  positions = List.filled_by(40, _ => {
+    mesh.random_probe(edit rng).position + random_offset(edit rng, F64(1).ldexp(-rng.below(60)))
+  })
+
+  // The last component is where a blend overflows.
+  gaps = [F64.nan(), F64.infinity(), -F64.infinity()]
+  values = List.filled_by(3 * mesh.points.size, i => {
+    if rng.chance(0.2) { return gaps[rng.below(3)] }
+    if i % 3 < 2 { rng.float() } else { F64(rng.between(-1, 1)) * F64.max_value() }
+  })
+
+  transfer = Transfer(mesh, positions, 2.0)
+  rows = transfer.rows()
+  for at, value in transfer.apply(Field { site: :points, components: 3, values }, -7.0) {
+    :inside(found) | :snapped(found) = transfer.outcomes[at / 3] else continue
+    row = rows[at / 3]
+    in_row = row.map(entry => values[3 * entry.point + at % 3])
+    expect value.is_nan() == in_row.any(other => not other.is_finite())
+
+    has_gap =
+      mesh.cells[found.cell].corners().any(point => not values[3 * point + at % 3].is_finite())
+    if has_gap and not value.is_nan() {
+      var blended = 0.0
+      for place, entry in row { blended += entry.weight * in_row[place] }
+      expect value == max(in_row.sorted()[0], min(blended, in_row.sorted()[row.size - 1]))
+    }
+  }
+}

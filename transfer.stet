@@ -172,6 +172,19 @@ pub fn Transfer.apply(self, field: Field, fill: F64) -> List<F64> fails FieldErr
   moved
 }
 
+// A transferred component is NaN just if it's NaN or infinite at a point in the position's row.
+pub proof fn nans_follow_rows(transfer: Transfer, field: Field, fill: F64, at: Int) {
+  require field.site is :points
+
+  claim if transfer.apply(field, fill) returns moved and 0 <= at < moved.size {
+    row = transfer.rows()[at / field.components]
+    row.is_empty()
+      or moved[at].is_nan() == any entry in row {
+        not field.values[entry.point * field.components + at % field.components].is_finite()
+      }
+  }
+}
+
 // What a position takes its values from. With these, a transfer doesn't need the mesh again.
 data Source {
   number: Int,
