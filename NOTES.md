@@ -1,7 +1,7 @@
 # Notes
 
 ## Open questions
-- Should a row lose every weight under a millionth, even if it then gives back a different point? The ticket says that those can go, but rules 1 and 2 have to hold of a row's weights too. In the strip, (0.000001, 0, 0) has a weight of 5e-7 at point 1, and without that it's 25,000 tolerances off. So today such a weight stays, and a larger tolerance lets it go.
+- Should `Mesh.blend` also ignore a NaN at a corner that has no weight? The rule about rows names only transfers, and `blend` has no row. So today it's the plain weighted sum, which is NaN if any corner is.
 
 ## Rules that must always hold
 1. The weights that I get, in a location or in its row, are never negative, and sum to one.
@@ -16,6 +16,7 @@
 10. A transferred value never leaves the range of the finite corner values that it was blended from.
 11. A row names only corners of its position's cell, and none twice.
 12. Every point whose weight is a millionth or more is in its position's row.
+13. A NaN or an infinity at a point that isn't in my position's row never makes its transferred value NaN.
 
 ## Other rules
 - The tolerance is a distance in the mesh's units, and not a margin on local coordinates.
@@ -33,6 +34,6 @@
 - A position between 0.9 and 1 reach from the mesh may be either snapped or missed, if `locate`'s candidate is beyond the reach.
 - An outside position that can be neither snapped nor shown to be missed is not converged, and has `locate`'s candidate. That never happens with a reach that's no more than the tolerance, or beside ordinary twisted cells with the default options.
 - A field at the points has values for every point, even one that no cell uses.
-- A NaN or an infinity at any corner of a position's cell makes that component NaN, whatever its weight. On the cells, they're passed on unchanged.
 - A repeated corner's weights are added up before they're compared with a millionth.
+- A weight under a millionth stays wherever the row wouldn't give its position back without it, and a NaN at its point then counts.
 - Clutter leaves a row lightest first, and equal weights leave or stay together. So a weight stays if a lighter one has to, even if the row could do without it.

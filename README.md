@@ -89,7 +89,8 @@ That prints:
 A `Field`'s `site` is `:points` or `:cells`, and its `values` have all the components of each point or cell in turn. `components` is 1 if you leave it out.
 - A missed or unconverged position gets `fill` in every component.
 - From a field on the cells, any other position gets its cell's values unchanged.
-- From a field at the points, it gets each component blended by its weights. Unlike `blend`, that never rounds beyond the least and greatest values at the cell's corners. If a component is NaN or infinite at any of those corners, the result is NaN.
+- From a field at the points, it gets each component blended by its weights. Unlike `blend`, that never rounds beyond the least and greatest values at the cell's corners.
+- A component is NaN just if it's NaN or infinite at a point in the position's [row](#rows). If only the cell's other corners are, it's blended by the row, within the range of the row's values. `blend` has no such rule, and gives NaN if any corner is.
 
 An inside position costs about what `locate` does, and a snapped one somewhat more. No candidate is searched for if every cell is shown to be well beyond the reach. These times are for each position, on one core, with a reach of 0.001. test/shell.stet and test/large_mesh.stet measure them.
 
@@ -128,7 +129,7 @@ node 2 has []
 - A point that's several corners of the cell is listed once, with their weights added up. A weight of zero is never listed, and one of a millionth or more always is.
 - A weight under a millionth is clutter. It's left out, lightest first, and the rest are scaled up to sum to one, so long as the row still blends its points to within the tolerance of the position. A snapped position's row has to stay within the tolerance of the point that it was snapped to, and within the reach of the position.
 
-So rounding's specks go, and a weight that says where a position really is stays. A larger `tolerance` lets more go. `outcomes` and `apply` keep every weight, so applying a row yourself can differ from `apply` by what was left out. It also lacks `apply`'s fill, and its care for rounding and NaN.
+So rounding's specks go, and a weight that says where a position really is stays. A larger `tolerance` lets more go. `outcomes` keeps every weight, and so does `apply` where every corner is finite. So applying a row yourself can differ from `apply` by what was left out. It also lacks `apply`'s fill, and its care for rounding and infinities.
 
 `rows` searches nothing and doesn't need the mesh. It takes 0.1 to 0.2 µs for each position in the block of a million cells.
 
@@ -184,7 +185,8 @@ The proofs take floating-point rounding into account. A rule marked † is prove
 - A snapped position is outside, and its location is a point of the mesh within the reach. That's `locate`'s candidate, if the candidate is so near. No snap is greater than `greatest_snap`.
 - A position is never `:missed` if a cell comes within 0.9 of the reach, for a reach from 1e-24 to 1e23. † With a reach of 0, every outside position is missed.
 - An outside position is only left unconverged if its candidate is beyond the reach, and the reach is beyond the tolerance.
-- `apply` gives each position the fill, its cell's values or a blend, as [above](#transfers). A blend is the weighted sum, kept within the range of the corners' values. It's NaN just if one of those is NaN or infinite.
+- `apply` gives each position the fill, its cell's values or a blend, as [above](#transfers). A blend is the weighted sum, kept within the range of the corners' values. If one of those is NaN or infinite, it's the same over the points of the position's row.
+- A blended component is NaN just if it's NaN or infinite at a point in the position's row.
 
 ### A transfer's rows
 - Each position has a row, which is empty just if the position is missed or unconverged.

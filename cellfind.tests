@@ -794,10 +794,10 @@ test "beside a twisted cell, every position is decided at any reach" (
 }
 
 // NaN is only expected where it's given.
-fn expect_values(values: [F64], expected: [F64]) {
+fn expect_values(values: [F64], expected: [F64], margin: F64 = 1e-12) {
   expect values.size == expected.size
   for at, value in values {
-    expect if expected[at].is_nan() { value.is_nan() } else { value.is_near(expected[at], 1e-12) }
+    expect if expected[at].is_nan() { value.is_nan() } else { value.is_near(expected[at], margin) }
   }
 }
 
@@ -849,7 +849,7 @@ test "a NaN only reaches the positions whose rows have its point, and only in it
 
   transfer = Transfer(square(), [vec3(x, y, 0.0)], 0.5)
   expect transfer.rows()[0].map(entry => entry.point) == [0, 1, 2, 3][..points]
-  expect_values(transfer.apply(field, -1.0), expected)
+  expect_values(transfer.apply(field, -1.0), expected, 1e-11)
 }
 
 test "a field on the cells is passed on unchanged" {
@@ -1150,7 +1150,7 @@ test "a field with gaps is blended by each position's row, and is NaN just if th
       mesh.cells[found.cell].corners().any(point => not values[3 * point + at % 3].is_finite())
     if has_gap and not value.is_nan() {
       var blended = 0.0
-      for place, entry in row { blended += entry.weight * in_row[place] }
+      for place, entry in row { blended += min(entry.weight, 1.0) * in_row[place] }
       expect value == max(in_row.sorted()[0], min(blended, in_row.sorted()[row.size - 1]))
     }
   }

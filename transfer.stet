@@ -178,10 +178,13 @@ pub proof fn nans_follow_rows(transfer: Transfer, field: Field, fill: F64, at: I
 
   claim if transfer.apply(field, fill) returns moved and 0 <= at < moved.size {
     row = transfer.rows()[at / field.components]
-    row.is_empty()
-      or moved[at].is_nan() == any entry in row {
-        not field.values[entry.point * field.components + at % field.components].is_finite()
-      }
+    row.is_empty() or moved[at].is_nan() == field.has_gap_in(row, at % field.components)
+  }
+
+  if transfer.apply(field, fill) returns moved
+      and 0 <= at < moved.size
+      and transfer.sources[at / field.components] is some(source) {
+    source.nan_follows_row(moved[at], field, at % field.components)
   }
 }
 
@@ -222,9 +225,33 @@ fn Source.value_of(self, field: Field, component: Int) -> F64 {
   claim @gives(result, field, component)
 
   match field.site {
-    :points => blend_in_range(field, component, @cell.corners(), @weights)
+    :points => @blend(field, component)
     :cells => field.value_at(@number, component)
   }
+}
+
+// A corner that isn't finite only counts if it's in the position's row.
+fn Source.blend(self, field: Field, component: Int) -> F64 {
+  proved require 0 <= component < field.components, field.site is :points, @can_read(field)
+
+  claim never panics
+  claim @blends_to(result, field, component)
+
+  blended = blend_in_range(field, component, @cell.corners(), @weights)
+  if not blended.is_nan() { return blended }
+
+  // A corner that's heavier than clutter is sure to be in the row, which is slow to list.
+  proof corners_add_weight(@cell.corners(), @weights, @weights.size)
+  for corner, point in @cell.corners() {
+    if @weights[corner] >= clutter_limit and not field.value_at(point, component).is_finite() {
+      return F64.nan()
+    }
+  }
+
+  // Rounding can take a repeated corner's weight just over 1, where its product could overflow.
+  row = @row()
+  weights = row.map(entry => min(entry.weight, 1.0))
+  blend_in_range(field, component, row.map(entry => entry.point), weights)
 }
 
 // The weights only sum to one within rounding, which can take a blend beyond all its corners.
@@ -308,7 +335,7 @@ spec fn Field.has(self, number: Int) -> Bool {
 }
 
 spec fn Source.can_read(self, field: Field) -> Bool {
-  @weights.size == @cell.corners().size and are_shares(@weights) and match field.site {
+  @can_list() and match field.site {
     :points => every point in @cell.corners() { field.has(point) }
     :cells => field.has(@number)
   }
@@ -319,6 +346,12 @@ spec fn Field.column(self, component: Int, points: [Int]) -> [F64] {
   require 0 <= component < @components, every point in points { @has(point) }
 
   points.map(point => @values[point * @components + component])
+}
+
+spec fn Field.has_gap_in(self, row: [RowEntry], component: Int) -> Bool {
+  any entry in row {
+    @values.get(entry.point * @components + component) is some(value) and not value.is_finite()
+  }
 }
 
 // `value` belongs at this place in what `apply` returns.
@@ -332,9 +365,22 @@ spec fn Source.gives(self, value: F64, field: Field, component: Int) -> Bool {
   opaque
 
   0 <= component < field.components and @can_read(field) and match field.site {
-    :points => is_blend(value, @weights, field.column(component, @cell.corners()))
+    :points => @blends_to(value, field, component)
     :cells => identical(value, field.values[@number * field.components + component])
   }
+}
+
+// The value is blended from all of the cell's corners if they're finite, and else by the row.
+spec fn Source.blends_to(self, value: F64, field: Field, component: Int) -> Bool {
+  require 0 <= component < field.components, field.site is :points, @can_read(field)
+
+  at_corners = field.column(component, @cell.corners())
+  if every corner in at_corners { corner.is_finite() } {
+    return is_blend(value, @weights, at_corners)
+  }
+
+  points = @row().map(entry => entry.point)
+  is_blend(value, @row().map(entry => min(entry.weight, 1.0)), field.column(component, points))
 }
 
 spec fn is_blend(value: F64, weights: [F64], at_corners: [F64]) -> Bool {
@@ -363,5 +409,18 @@ proof fn Mesh.weights_are_shares(self, location: Location, position: Point) {
   prove make_a_whole(location.weights) by {
     cases shape_of(@cells[location.cell])
     unfold total_of(location.weights, location.weights.size) 9
+  }
+}
+
+proof fn Source.nan_follows_row(self, value: F64, field: Field, component: Int) {
+  require field.site is :points, @gives(value, field, component)
+
+  claim @can_list() and value.is_nan() == field.has_gap_in(@row(), component)
+
+  spec at_corners = field.column(component, @cell.corners())
+  spec in_row = field.column(component, @row().map(entry => entry.point))
+  prove field.has_gap_in(@row(), component) == any other in in_row { not other.is_finite() }
+  prove if every corner in at_corners { corner.is_finite() } {
+    every other in in_row { other.is_finite() }
   }
 }
