@@ -988,15 +988,52 @@ test "a position that didn't converge has an empty row" {
   expect transfer.rows().size == 1 and transfer.rows()[0].is_empty()
 }
 
-test "a cell's own points have one weight each, though their locations keep their specks" {
-  corners = [vec3(0.0, 0.0, 0.0), vec3(0.7, 0.1, 0.0), vec3(0.9, 0.8, 0.0), vec3(0.1, 0.6, 0.0)]
-  transfer = Transfer(lone_cell(corners), corners, 0.0)
-  for point in 0..4 {
-    expect transfer.rows()[point] == [RowEntry { point, weight: 1.0 }]
+// Expects each of the mesh's points to be at a corner of its cell, and to have a row of itself
+// alone.
+fn Mesh.expect_own_points_at_corners(self, cells: [Int]) {
+  transfer = Transfer(self, @points, 0.0)
+  for point, row in transfer.rows() {
+    expect row == [RowEntry { point, weight: 1.0 }]
+    weights = @cells[cells[point]].corners().map(corner => if corner == point { 1.0 } else { 0.0 })
+    expect transfer.outcomes[point] is :inside(found)
+      and found.cell == cells[point]
+      and found.weights == weights
   }
+}
 
-  expect transfer.outcomes[0] is :inside(found)
-    and found.weights[1..].all(weight => 0.0 < weight < 1e-18)
+test "a cell's own points have one weight each, with no specks" {
+  corners = [vec3(0.0, 0.0, 0.0), vec3(0.7, 0.1, 0.0), vec3(0.9, 0.8, 0.0), vec3(0.1, 0.6, 0.0)]
+  lone_cell(corners).expect_own_points_at_corners([0, 0, 0, 0])
+}
+
+test "a corner with a straight angle has one weight" {
+  corners = [vec3(0.0, 0.0, 0.0), vec3(1.0, 0.0, 0.0), vec3(2.0, 0.0, 0.0), vec3(1.0, 1.0, 0.0)]
+  lone_cell(corners).expect_own_points_at_corners([0, 0, 0, 0])
+}
+
+// Cell 0 is dented at point 2, and folds out over cell 1.
+fn dent() -> Mesh {
+  points = [(0.0, 0.0), (4.0, 0.0), (1.0, 1.0), (0.0, 4.0), (4.0, 4.0)]
+  Mesh(points.map(((x, y)) => vec3(x, y, 0.0)), [:quad([0, 1, 2, 3]), :quad([2, 1, 4, 3])])
+}
+
+test "a dented cell keeps the value at its own corner" {
+  mesh = dent()
+  values = [0.0, 0.0, 1.0, 0.0, 0.0]
+  expect Transfer(mesh, mesh.points, 0.0).apply(Field { site: :points, values }, -1.0) == values
+  mesh.expect_own_points_at_corners([0, 0, 0, 0, 1])
+
+  hint: Int? = each(none, 0, 1)
+  corner = vec3(1.0, 1.0, 0.0)
+  expect mesh.locate(corner, hint)
+    == :inside(Location { cell: 0, local: corner, weights: [0.0, 0.0, 1.0, 0.0], distance: 0.0 })
+  expect mesh.locate(vec3(1.3, 1.3, 0.0), hint) is :inside(found) and found.cell == 0
+}
+
+test "a dented brick's own points have one weight each" {
+  points = dent().points + dent().points.map(point => point + vec3(0.0, 0.0, 1.0))
+  mesh = Mesh(points, [:brick([0, 1, 2, 3, 5, 6, 7, 8]), :brick([2, 1, 4, 3, 7, 6, 9, 8])])
+  mesh.expect_own_points_at_corners([0, 0, 0, 0, 1, 0, 0, 0, 0, 1])
 }
 
 test "a warped mesh's own points have one weight each" (seed: u32) {
