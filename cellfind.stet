@@ -243,6 +243,17 @@ pub proof fn hint_changes_nothing(mesh: Mesh, position: Point, hint: Int?) {
   }
 }
 
+// A position that's exactly a corner of the cell that it's inside is located at that corner.
+pub proof fn corners_are_exact(mesh: Mesh, position: Point, hint: Int?, corner: Int) {
+  claim if mesh.locate(position, hint) returns outcome
+      and outcome is :inside(found)
+      and mesh.is_at_corner(position, found.cell, corner) {
+    found.local == shape_of(mesh.cells[found.cell]).corners()[corner]
+      and found.distance == 0.0
+      and shape.is_all_on(corner, found.weights)
+  }
+}
+
 // Locates each position in turn, with the last cell found as the hint for the next.
 pub fn Mesh.locate_all(self, positions: [Point], hint: Int? = none) -> List<Outcome>
     fails BadPosition {

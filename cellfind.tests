@@ -1044,6 +1044,32 @@ test "a warped mesh's own points have one weight each" (seed: u32) {
   }
 }
 
+// Points are rounded to a coarse grid, which makes dents, straight angles and corners that
+// coincide.
+test "a position at a corner has that corner's weight and value, however odd the cell" (seed: u32) {
+  var rng = random.new(seed)
+  block = mixed_mesh(edit rng, 0.8)
+  spacing = [1.0, 0.5, 0.1, 1e-9][rng.below(4)]
+  points = block.points.map(point => point.map(x => (x / spacing).round() * spacing))
+  tolerance = if rng.chance(0.5) { none } else { F64(1).ldexp(-rng.between(1, 40)) }
+  mesh = Mesh(points, block.cells, Options { tolerance })
+  values = points.map(_ => if rng.chance(0.2) { F64.nan() } else { rng.float() })
+
+  transfer = Transfer(mesh, points, 0.0)
+  (rows, moved) = (transfer.rows(), transfer.apply(Field { site: :points, values }, -1.0))
+  for at, position in points {
+    :inside(found) = transfer.outcomes[at] else panic("a point of the mesh is inside it")
+    corner = mesh.corner_points(found.cell).find(position) else continue
+    expect found.local == cell_list.shape_of(mesh.cells[found.cell]).corners()[corner]
+    expect found.weights == List.filled_by(found.weights.size, other => F64(Int(other == corner)))
+    expect found.distance == 0.0
+
+    point = mesh.cells[found.cell].corners()[corner]
+    expect rows[at] == [RowEntry { point, weight: 1.0 }]
+    expect moved[at] == values[point] or (moved[at].is_nan() and values[point].is_nan())
+  }
+}
+
 fn loose_strip(tolerance: F64) -> Mesh {
   Mesh(strip().points, strip().cells, Options { tolerance })
 }

@@ -293,6 +293,11 @@ spec fn Mesh.describes(self, location: Location, position: Point) -> Bool {
     )
 }
 
+// This is the first of the cell's corners that's exactly at the position.
+spec fn Mesh.is_at_corner(self, position: Point, cell: Int, corner: Int) -> Bool {
+  0 <= cell < @cells.size and interpolation.is_first_at(position, @corners_of(cell), corner)
+}
+
 // NaN would be neither within the tolerance nor beyond it.
 proof fn Mesh.distance_is_a_number(self, location: Location, position: Point) {
   require @describes(location, position)

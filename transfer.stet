@@ -188,6 +188,30 @@ pub proof fn nans_follow_rows(transfer: Transfer, field: Field, fill: F64, at: I
   }
 }
 
+// A position that's exactly a corner of the cell that it's inside gets that corner's value, if it's
+// finite, whatever the other corners have.
+pub proof fn corners_keep_values(
+  mesh: Mesh,
+  positions: [Point],
+  reach: F64,
+  field: Field,
+  fill: F64,
+  at: Int,
+  corner: Int,
+) {
+  require field.site is :points
+
+  claim if Transfer(mesh, positions, reach) returns transfer
+      and transfer.apply(field, fill) returns moved
+      and 0 <= at < moved.size
+      and transfer.outcomes[at / field.components] is :inside(found)
+      and mesh.is_at_corner(positions[at / field.components], found.cell, corner) {
+    point = mesh.cells[found.cell].corners()[corner]
+    value = field.values[point * field.components + at % field.components]
+    moved[at] == value or not value.is_finite()
+  }
+}
+
 // What a position takes its values from. With these, a transfer doesn't need the mesh again.
 data Source {
   number: Int,

@@ -59,6 +59,12 @@ pub spec fn fits(point: Point, size: F64) -> Bool {
   point.x.abs() <= size and point.y.abs() <= size and point.z.abs() <= size
 }
 
+pub spec fn is_first_at(position: Point, corners: [Point], corner: Int) -> Bool {
+  0 <= corner < corners.size
+    and corners[corner] == position
+    and every earlier in 0..corner { corners[earlier] != position }
+}
+
 // Measuring from the position first keeps a cell's distance from the origin out of the rounding.
 pub spec fn offsets(corners: [Point], position: Point) -> [Point] {
   corners.map(corner => corner - position)

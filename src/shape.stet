@@ -176,6 +176,12 @@ pub spec fn are_sound_weights(w: [F64; max_corners]) -> Bool {
   (total - 1.0).abs() <= 1e-14 and every weight in w { weight >= 0.0 }
 }
 
+pub spec fn is_all_on(corner: Int, weights: [F64]) -> Bool {
+  every at, weight in weights {
+    weight == if at == corner { 1.0 } else { 0.0 }
+  }
+}
+
 pub proof fn no_weight_is_over_one(shape: Shape, local: Point) {
   require shape.contains(local)
 
