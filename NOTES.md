@@ -17,6 +17,7 @@
 11. A row names only corners of its position's cell, and none twice.
 12. Every point whose weight is a millionth or more is in its position's row.
 13. A NaN or an infinity at a point that isn't in my position's row never makes its transferred value NaN.
+14. When my position is exactly a corner of the cell that it's inside, a transfer gives me that corner's value exactly, if it's finite.
 
 ## Other rules
 - The tolerance is a distance in the mesh's units, and not a margin on local coordinates.
@@ -29,6 +30,7 @@
 - A point that no cell uses isn't checked, and doesn't affect the default tolerance.
 - A tolerance has to be from 1e-150 to 1e50, and `max_iterations` at least 1.
 - One bad position fails the whole of `locate_all` or of a transfer, with a `BadPosition` that holds it. A bad reach is reported first.
+- A coordinate of -0 is exactly at 0, and a value of -0 at a point may be transferred as 0.
 - `blend` panics unless it's given one value for each point, and a location that fits the mesh.
 - An outside position is snapped to `locate`'s candidate whenever that's within the reach, unless the reach is 0. If the candidate is beyond it, the position may still be snapped to another point that's within it.
 - A position between 0.9 and 1 reach from the mesh may be either snapped or missed, if `locate`'s candidate is beyond the reach.

@@ -37,6 +37,8 @@ That prints `cell 0, pressure 22.5`. `stet run demo/main.stet` probes a mesh wit
 
 A `Location` has the `cell`, the `local` coordinates, the `weights`, and the `distance` from the position to the point that they describe. The weights are in the order of `mesh.cells[cell].corners()`, and never extrapolate beyond the cell.
 
+A position that's exactly a corner of the cell that it's inside is located at that corner, with a weight of 1 there and 0 at the others. If several corners are there, it's the first in the cell's order.
+
 A corner or a position is refused if a coordinate is NaN or beyond ±1e50, which keeps the search's arithmetic from overflowing.
 
 ## Transfers
@@ -144,6 +146,8 @@ Points and cells are numbered from 0. A cell lists its corners in this order, go
 
 A quadrilateral is a surface in space, and needn't be flat. For a 2D mesh, use z = 0.
 
+**Avoid dented cells.** A cell with a corner that points inward folds out over its neighbor. It can take positions from that neighbor, and it gives poor values near the dent, though the corner itself gets its own. Nothing warns you of such a cell. If you split it at the dent, neither half folds.
+
 ## Options
 Pass them as in `cellfind.Options { tolerance: 1e-6 }`.
 - `tolerance` is how far from a cell a position may be and still be accepted, in the mesh's units. Raise it if your data was saved in single precision. The default is the greatest of:
@@ -178,6 +182,7 @@ The proofs take floating-point rounding into account. A rule marked † is prove
 ### Weights
 - A location's local coordinates are within its cell. Its weights are never negative, and sum to one within 1e-14.
 - Its `distance` is how far the position is from the cell's corners blended by those weights.
+- A position that's exactly a corner of the cell that it's inside has the first such corner's local coordinates, a weight of 1 there and 0 at the others, and a distance of 0.
 - `blend` returns the sum of each weight times the value at its corner. That's the usual interpolation between the corners, to within 2e-14 of the largest of their values, if that's from 1e-24 to 1e24 in size.
 
 ### A transfer's outcomes and values
@@ -186,6 +191,7 @@ The proofs take floating-point rounding into account. A rule marked † is prove
 - A position is never `:missed` if a cell comes within 0.9 of the reach, for a reach from 1e-24 to 1e23. † With a reach of 0, every outside position is missed.
 - An outside position is only left unconverged if its candidate is beyond the reach, and the reach is beyond the tolerance.
 - `apply` gives each position the fill, its cell's values or a blend, as [above](#transfers). A blend is the weighted sum, kept within the range of the corners' values. If one of those is NaN or infinite, it's the same over the points of the position's row.
+- A position that's exactly a corner of the cell that it's inside gets exactly that corner's value, if it's finite. If several corners are there, it's the first one's.
 - A blended component is NaN just if it's NaN or infinite at a point in the position's row.
 
 ### A transfer's rows

@@ -252,6 +252,12 @@ pub proof fn corners_are_exact(mesh: Mesh, position: Point, hint: Int?, corner: 
       and found.distance == 0.0
       and shape.is_all_on(corner, found.weights)
   }
+
+  if mesh.locate(position, hint) returns outcome
+      and outcome is :inside(found)
+      and mesh.is_at_corner(position, found.cell, corner) {
+    mesh.accepts_at_corner(found, position, corner)
+  }
 }
 
 // Locates each position in turn, with the last cell found as the hint for the next.

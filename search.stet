@@ -143,13 +143,36 @@ fn Mesh.verdict(self, cell: Int, position: Point) -> Verdict {
     @nearest_in(cell, position, F64.infinity()).distance > @tolerance
   }
 
-  prove if 0 <= cell < @cells.size { identical(@geometry(cell).used_corners(), @corners_of(cell)) }
-  verdict = @geometry(cell).verdict(position, @tolerance, @max_iterations)
-  if verdict is not :not_converged { return verdict }
+  claim if result is :accepts(local) {
+    @geometry(cell).shape.contains(local)
+      and @geometry(cell).distance_at(local, position) <= @tolerance
+  }
 
-  candidate = @nearest_in(cell, position, F64.infinity())
-  proof @distance_is_a_number(candidate, position)
-  if candidate.distance <= @tolerance { :accepts(candidate.local) } else { :not_converged }
+  claim every corner: Int {
+    if result is :accepts(local) and @is_at_corner(position, cell, corner) {
+      identical(local, shape_of(@cells[cell]).corners()[corner])
+    }
+  }
+
+  prove if 0 <= cell < @cells.size { identical(@geometry(cell).used_corners(), @corners_of(cell)) }
+  geometry = @geometry(cell)
+  local = match geometry.verdict(position, @tolerance, @max_iterations) {
+    :accepts(found) => found
+    :outside => return :outside
+    :not_converged => {
+      candidate = @nearest_in(cell, position, F64.infinity())
+      proof @distance_is_a_number(candidate, position)
+      if not candidate.distance <= @tolerance { return :not_converged }
+      candidate.local
+    }
+  }
+
+  // A search may reach a corner by other local coordinates, as it does at a dent.
+  prove every corner in geometry.used_corners() { corner.is_finite() } by {
+    prove is_in_range(corner)
+  }
+
+  :accepts(geometry.corner_at(position) else local)
 }
 
 fn Mesh.location(self, cell: Int, local: Point, position: Point) -> Location {
@@ -296,6 +319,22 @@ spec fn Mesh.describes(self, location: Location, position: Point) -> Bool {
 // This is the first of the cell's corners that's exactly at the position.
 spec fn Mesh.is_at_corner(self, position: Point, cell: Int, corner: Int) -> Bool {
   0 <= cell < @cells.size and interpolation.is_first_at(position, @corners_of(cell), corner)
+}
+
+proof fn Mesh.accepts_at_corner(self, found: Location, position: Point, corner: Int) {
+  require @describes(found, position), @is_first_to_accept(found.cell, found.local, position)
+  require @is_at_corner(position, found.cell, corner)
+
+  spec kind = shape_of(@cells[found.cell])
+
+  claim found.local == kind.corners()[corner] and found.distance == 0.0
+  claim shape.is_all_on(corner, found.weights)
+
+  prove identical(found.local, kind.corners()[corner])
+  shape.corner_has_all_weight(kind, corner)
+  prove shape.is_all_on(corner, found.weights)
+  prove every other in @corners_of(found.cell) { other.is_finite() } by { prove is_in_range(other) }
+  interpolation.one_weight_picks_point(corner, found.weights, @corners_of(found.cell), position)
 }
 
 // NaN would be neither within the tolerance nor beyond it.

@@ -138,6 +138,7 @@ fn Mesh.verdict_within(self, cell: Int, position: Point, distance: F64) -> Verdi
 // What a transfer promises of each outcome, beside what `locate` says of the same position.
 spec fn Mesh.is_placed(self, placement: Placement, position: Point, reach: F64) -> Bool {
   (if placement is :inside(found) | :snapped(found) { @describes(found, position) })
+    and (if placement is :inside(found) { @is_first_to_accept(found.cell, found.local, position) })
     and (if placement is :snapped(found) { found.distance <= reach })
     and (if placement is :missed { @is_out_of_reach(position, reach) })
     and if @locate(position) returns outcome {

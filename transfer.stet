@@ -210,6 +210,19 @@ pub proof fn corners_keep_values(
     value = field.values[point * field.components + at % field.components]
     moved[at] == value or not value.is_finite()
   }
+
+  if Transfer(mesh, positions, reach) returns transfer
+      and transfer.apply(field, fill) returns moved
+      and 0 <= at < moved.size
+      and transfer.outcomes[at / field.components] is :inside(found)
+      and mesh.is_at_corner(positions[at / field.components], found.cell, corner)
+      and transfer.sources[at / field.components] is some(source) {
+    position = positions[at / field.components]
+    prove mesh.is_placed(:inside(found), position, reach)
+    mesh.accepts_at_corner(found, position, corner)
+    prove identical(source.weights, found.weights)
+    source.gives_its_corner(moved[at], field, at % field.components, corner)
+  }
 }
 
 // What a position takes its values from. With these, a transfer doesn't need the mesh again.
@@ -447,4 +460,23 @@ proof fn Source.nan_follows_row(self, value: F64, field: Field, component: Int) 
   prove if every corner in at_corners { corner.is_finite() } {
     every other in in_row { other.is_finite() }
   }
+}
+
+proof fn Source.gives_its_corner(self, value: F64, field: Field, component: Int, corner: Int) {
+  require field.site is :points, @gives(value, field, component)
+  require 0 <= corner < @weights.size, shape.is_all_on(corner, @weights)
+
+  spec point = @cell.corners()[corner]
+  spec own = field.values[point * field.components + component]
+
+  claim value == own or not own.is_finite()
+
+  at_corners = field.column(component, @cell.corners())
+  if every other in at_corners { other.is_finite() } {
+    interpolation.one_weight_picks(corner, @weights, at_corners, at_corners.size)
+    return
+  }
+
+  others_weigh_nothing(corner, @cell.corners(), @weights, @weights.size)
+  prove every entry in @row() { entry.point == point }
 }

@@ -11,7 +11,7 @@ import ./bounds { Bounds, apart, are_close, gap_between }
 import ./cell { Cell, shape_of }
 import ./interpolation {
   along, are_halves, are_separate_edges, is_behind, is_scale, is_unit, fits, have_moderate_sizes,
-  is_clear, max_size, min_size, offsets, point_at, weighted_point,
+  is_clear, is_first_at, max_size, min_size, offsets, point_at, weighted_point,
 }
 import ./patch { Descent, Patch, max_offset }
 import ./shape { Cut, Point, Shape, max_corners }
@@ -117,6 +117,29 @@ pub fn Geometry.distance_at(self, local: Point, position: Point) -> F64 {
   claim not result < 0.0
 
   (@position_at(local) - position).length()
+}
+
+// Returns the local coordinates of the first corner that's exactly at `position`.
+pub fn Geometry.corner_at(self, position: Point) -> Point? {
+  claim never panics
+  claim every corner: Int {
+    if is_first_at(position, @used_corners(), corner) {
+      result is some(local) and identical(local, @shape.corners()[corner])
+    }
+  }
+
+  claim if result is some(local) {
+    @shape.contains(local)
+      and if every corner in @used_corners() { corner.is_finite() } {
+        @distance_at(local, position) == 0.0
+      }
+  }
+
+  corner = try @corners[..@shape.corner_count].find_where(corner => corner == position)
+  proof shape.corner_has_all_weight(@shape, corner)
+  spec weights = @shape.weights(@shape.corners()[corner])[..@shape.corner_count]
+  proof interpolation.one_weight_picks_point(corner, weights, @used_corners(), position)
+  @shape.corners()[corner]
 }
 
 // Looks for local coordinates within `tolerance` of `position`, in at most `max_iterations` of

@@ -138,6 +138,30 @@ pub spec fn weighted_point(weights: [F64], points: [Point], count: Int) -> Point
   )
 }
 
+// A weight of zero adds nothing, so long as its value is finite.
+pub proof fn one_weight_picks(corner: Int, weights: [F64], values: [F64], count: Int) {
+  require 0 <= corner, 0 <= count <= weights.size, count <= values.size
+  require shape.is_all_on(corner, weights), every value in values { value.is_finite() }
+
+  claim weighted_sum(weights, values, count) == if corner < count { values[corner] } else { 0.0 }
+
+  if count > 0 { one_weight_picks(corner, weights, values, count - 1) }
+}
+
+pub proof fn one_weight_picks_point(corner: Int, weights: [F64], points: [Point], position: Point) {
+  require 0 <= corner < points.size, weights.size == points.size, points[corner] == position
+  require shape.is_all_on(corner, weights)
+
+  claim if every point in points { point.is_finite() } {
+    (weighted_point(weights, points, points.size) - position).length() == 0.0
+  }
+
+  if not every point in points { point.is_finite() } { return }
+  one_weight_picks(corner, weights, along(0, points), points.size)
+  one_weight_picks(corner, weights, along(1, points), points.size)
+  one_weight_picks(corner, weights, along(2, points), points.size)
+}
+
 // The lemmas leave some room beyond the sizes, for the sums and differences that they're given.
 pub spec fn is_scale(scale: F64) -> Bool { 0.1 * min_size <= scale <= 10.0 * max_size }
 

@@ -182,6 +182,16 @@ pub spec fn is_all_on(corner: Int, weights: [F64]) -> Bool {
   }
 }
 
+pub proof fn corner_has_all_weight(shape: Shape, corner: Int) {
+  require 0 <= corner < shape.corner_count
+
+  claim shape.corners().size == shape.corner_count and shape.contains(shape.corners()[corner])
+  claim is_all_on(corner, shape.weights(shape.corners()[corner])[..shape.corner_count]) by {
+    cases shape
+    cases corner
+  }
+}
+
 pub proof fn no_weight_is_over_one(shape: Shape, local: Point) {
   require shape.contains(local)
 

@@ -176,3 +176,14 @@ proof fn corners_add_weight(corners: [Int], weights: [F64], count: Int) {
 
   if count > 0 { corners_add_weight(corners, weights, count - 1) }
 }
+
+proof fn others_weigh_nothing(corner: Int, corners: [Int], weights: [F64], count: Int) {
+  require 0 <= corner < corners.size, 0 <= count <= corners.size, corners.size == weights.size
+  require shape.is_all_on(corner, weights)
+
+  claim every point: Int {
+    point == corners[corner] or weight_of(point, corners, weights, count) == 0.0
+  }
+
+  if count > 0 { others_weigh_nothing(corner, corners, weights, count - 1) }
+}
