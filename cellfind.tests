@@ -406,6 +406,22 @@ test "no point of a needle is 0.1% nearer than its candidate" (kind: shape.Shape
   }
 }
 
+fn thin_tetrahedron(thickness: F64) -> List<Point> {
+  [Point.zero(), vec3(1.0, 0.0, 0.0), vec3(0.0, 1.0, 0.0), vec3(0.0, 0.0, thickness)]
+}
+
+test "beside a thin tetrahedron, the candidate is as near for a wedge as for a brick" {
+  cell = each(Cell.wedge([0, 1, 2, 3, 3, 3]), Cell.brick([0, 1, 2, 2, 3, 3, 3, 3]))
+  (position, distance, at_tip) =
+    each((vec3(-1e-10, 8e-5, 1e-8), 1e-10, 0.1), (vec3(1e-9, 8e-5, -1e-9), 1e-9, 0.0))
+  mesh = Mesh(thin_tetrahedron(1e-7), [cell])
+  :outside(some(near)) = mesh.locate(position) else panic("the position is outside")
+
+  expect near.distance <= 1.001 * distance
+  expect mesh.blend(near, [0.0, 0.0, 0.0, 1.0]).is_near(at_tip, 1e-4)
+  expect mesh.placement(position, 1e-8) == :snapped(near)
+}
+
 test "of equally near cells, the candidate is the lowest-numbered" {
   cells: List<Cell> = [:quad([0, 1, 2, 3]), :quad([4, 5, 6, 7])]
   mesh = Mesh(unit_cube().points, each(cells, cells.reversed()))
