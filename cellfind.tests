@@ -1,6 +1,6 @@
 import random { Rng }
 import vectors { vec3 }
-import ./src/samples { plain_position, random_local, random_offset, warped_corners }
+import ./src/samples { plain_position, random_local, random_offset, tilt, warped_corners }
 
 // The sample meshes have this many unit cells along each side.
 const side = 3
@@ -420,6 +420,51 @@ test "beside a thin tetrahedron, the candidate is as near for a wedge as for a b
   expect near.distance <= 1.001 * distance
   expect mesh.blend(near, [0.0, 0.0, 0.0, 1.0]).is_near(at_tip, 1e-4)
   expect mesh.placement(position, 1e-8) == :snapped(near)
+}
+
+// Each of these fills the tetrahedron of the points 0 to 3.
+const tetrahedra: List<Cell> = [
+  :wedge([0, 1, 2, 3, 3, 3]),
+  :wedge([3, 3, 3, 0, 1, 2]),
+  :wedge([0, 1, 2, 0, 1, 3]),
+  :wedge([0, 1, 2, 0, 3, 2]),
+  :wedge([0, 1, 2, 3, 1, 2]),
+  :brick([0, 1, 2, 2, 3, 3, 3, 3]),
+  :brick([3, 3, 3, 3, 0, 0, 1, 2]),
+  :brick([0, 1, 1, 0, 2, 2, 3, 3]),
+  :brick([0, 0, 1, 2, 0, 0, 1, 3]),
+  :brick([0, 1, 2, 2, 0, 3, 2, 2]),
+]
+
+// Each position is straight out from a point of a face, which is often close to an edge or a
+// corner.
+test "no point of a thin tetrahedron is 0.1% nearer than its candidate, however it's written" (
+  seed: u32,
+) {
+  var rng = random.new(seed)
+  for cell in tetrahedra {
+    thin = F64(1).ldexp(-rng.between(10, 33))
+    scale = vec3(1.0, if rng.chance(0.5) { 1.0 } else { thin }, thin)
+    var points = if rng.chance(0.5) {
+      thin_tetrahedron(thin)
+    } else {
+      List.filled_by(4, _ => random_offset(edit rng, 0.5).times(scale))
+    }
+
+    if rng.chance(0.5) { points = points.map(point => tilt(point)) }
+    rng.shuffle(edit points)
+    mesh = Mesh(points, [cell])
+
+    for _ in 0..30 {
+      rng.shuffle(edit points)
+      (a, b, c) = (points[0], points[1], points[2])
+      on_face = a.mix(b, rng.float()).mix(c, rng.float().ldexp(-rng.below(20)))
+      distance = F64(1).ldexp(-rng.between(16, 36))
+      position = on_face + (b - a).cross(c - a).normalize_or_zero() * distance
+      expect mesh.locate(position) is :inside(near) | :outside(some(near)) | :not_converged(near)
+        and near.distance <= 1.001 * distance + 1e-15
+    }
+  }
 }
 
 test "of equally near cells, the candidate is the lowest-numbered" {

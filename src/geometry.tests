@@ -1,6 +1,6 @@
 import random
 import vectors { vec3 }
-import ./samples { corner_array, plain_position, random_local, random_offset, warped_corners }
+import ./samples { corner_array, plain_position, random_local, random_offset, tilt, warped_corners }
 
 const tolerance = 1e-12
 const plenty = 2000
@@ -21,11 +21,6 @@ fn expect_own_points_accepted(
     expect verdict is :accepts(local)
       and (plain_position(corners, local) - position).length() <= tolerance + 1e-14
   }
-}
-
-// Turns a point so that no face of a cell is square to an axis.
-fn tilt(p: Point) -> Point {
-  (vec3(2.0, 2.0, -1.0) * p.x + vec3(-1.0, 2.0, 2.0) * p.y + vec3(2.0, -1.0, 2.0) * p.z) / 3.0
 }
 
 // The bottom and the top are saddles, `thickness` apart.

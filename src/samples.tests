@@ -37,3 +37,8 @@ pub fn corner_array(corners: [Point]) -> [Point; max_corners] {
 pub fn random_local(edit rng: Rng, shape: Shape) -> Point {
   shape.confine(shape.center() + random_offset(edit rng, 0.7))
 }
+
+// Turns a point so that no face of a cell is square to an axis.
+pub fn tilt(p: Point) -> Point {
+  (vec3(2.0, 2.0, -1.0) * p.x + vec3(-1.0, 2.0, 2.0) * p.y + vec3(2.0, -1.0, 2.0) * p.z) / 3.0
+}
