@@ -473,6 +473,34 @@ test "of equally near cells, the candidate is the lowest-numbered" {
   expect mesh.locate(vec3(0.5, 0.5, 0.5), 1) is :outside(some(near)) and near.cell == 0
 }
 
+test "high above a tilted corner, the candidate is the nearest point" {
+  mesh = lone_cell([Point.zero(), vec3(1.0, 0.0, 0.0), vec3(1.0, 1.0, 0.05), vec3(0.0, 1.0, 0.0)])
+  position = vec3(0.2, -0.2, 20.0)
+  :outside(some(near)) = mesh.locate(position) else panic("the position is outside")
+
+  expect near.distance.is_near(F64(400.04).sqrt(), 1e-9)
+  expect_values(near.weights, [0.8, 0.2, 0.0, 0.0], 1e-3)
+  expect mesh.placement(position, 30.0) == :snapped(near)
+}
+
+test "high above a warped cell, it still wins a tie with a flat one" {
+  points = [
+    Point.zero(),
+    vec3(1.0, 0.0, 0.0),
+    vec3(1.0, 1.0, 0.0),
+    vec3(0.0, 1.0, -0.2),
+    vec3(2.0, 0.0, 0.0),
+    vec3(2.0, 1.0, 0.0),
+  ]
+  mesh = Mesh(points, [:quad([0, 1, 2, 3]), :quad([1, 4, 5, 2])])
+  position = vec3(0.4, 0.6, 5.0)
+  expect mesh.locate(position) is :outside(some(near))
+    and near.cell == 0
+    and near.distance.is_near(F64(25.36).sqrt(), 1e-9)
+  expect Transfer(mesh, [position], 30.0).apply(Field { site: :cells, values: [7.0, 9.0] }, -1.0)
+    == [7.0]
+}
+
 test "a clearance that rounds up doesn't cost a cell its tie" {
   expect brick_block(4, 1.0).locate(vec3(1.0, 3.0, 5.455)) is :outside(some(near))
     and near.cell == 56
