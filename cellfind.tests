@@ -1,6 +1,8 @@
 import random { Rng }
 import vectors { vec3 }
-import ./src/samples { plain_position, random_local, random_offset, tilt, warped_corners }
+import ./src/samples {
+  plain_distance, plain_position, random_local, random_offset, tilt, warped_corners,
+}
 
 // The sample meshes have this many unit cells along each side.
 const side = 3
@@ -499,6 +501,65 @@ test "high above a warped cell, it still wins a tie with a flat one" {
     and near.distance.is_near(F64(25.36).sqrt(), 1e-9)
   expect Transfer(mesh, [position], 30.0).apply(Field { site: :cells, values: [7.0, 9.0] }, -1.0)
     == [7.0]
+}
+
+// A twist is most misleading from a height of about the face's area divided by that twist.
+fn misleading_position(edit rng: Rng, face: [Point]) -> Point {
+  normal = (face[2] - face[0]).cross(face[3] - face[1]) * 0.5
+  twist = (face[0] - face[1] + face[2] - face[3]).dot(normal.normalize_or_zero()).abs()
+  height = (0.7 + 0.6 * rng.float()) / max(twist, 1e-3)
+  plain_position(face, vec3(rng.float(), rng.float(), 0.0))
+    + normal * if rng.chance(0.5) { height } else { -height }
+}
+
+test "far from a warped cell, no point of a face is nearer than the candidate" (
+  kind: shape.Shape,
+  seed: u32,
+) {
+  var rng = random.new(seed)
+  scale = vec3(F64(1).ldexp(rng.below(4)), 1.0, 1.0)
+  corners = warped_corners(edit rng, kind, 0.25 * rng.float()).map(corner => corner.times(scale))
+  faces = kind.faces().map(face => {
+    far = if face.is_triangle { face.second } else { face.first + face.second }
+    [Point.zero(), face.first, far, face.second].map(
+      way => plain_position(corners, face.origin + way)
+    )
+  })
+
+  for face in faces {
+    position = misleading_position(edit rng, face)
+    least = faces.map(other => plain_distance(other, position)).sorted()[0]
+    expect lone_cell(corners).locate(position) is :inside(near) | :outside(some(near))
+      and near.distance <= least + 4e-15 * (least + scale.x)
+  }
+}
+
+// Half of the sheets and positions are on a coarse grid, where symmetry makes ties and level
+// points.
+test "above a warped sheet, the candidate is the nearest point of the lowest-numbered cell" (
+  seed: u32,
+) {
+  var rng = random.new(seed)
+  spacing = if rng.chance(0.5) { 0.125 } else { 1e-12 }
+  points = List.filled_by(
+    9,
+    i => vec3(F64(i % 3), F64(i / 3), ((rng.float() - 0.5) * 0.4 / spacing).round() * spacing),
+  )
+  var cells: List<Cell> = [0, 1, 3, 4].map(a => Cell.quad([a, a + 1, a + 4, a + 3]))
+  rng.shuffle(edit cells)
+  mesh = Mesh(points, cells)
+
+  for _ in 0..8 {
+    position = misleading_position(edit rng, mesh.corner_points(rng.below(4)))
+      .map(x => (x / spacing).round() * spacing)
+    :outside(some(near)) = mesh.locate(position) else panic("the position is off the sheet")
+    distances = List.filled_by(4, cell => plain_distance(mesh.corner_points(cell), position))
+    least = distances.sorted()[0]
+    expect near.distance <= least + 1e-14 * (least + 1.0)
+    expect distances[..near.cell].all(
+      distance => distance > min(least, near.distance) * (1.0 + 1e-15)
+    )
+  }
 }
 
 test "a clearance that rounds up doesn't cost a cell its tie" {

@@ -42,3 +42,37 @@ pub fn random_local(edit rng: Rng, shape: Shape) -> Point {
 pub fn tilt(p: Point) -> Point {
   (vec3(2.0, 2.0, -1.0) * p.x + vec3(-1.0, 2.0, 2.0) * p.y + vec3(2.0, -1.0, 2.0) * p.z) / 3.0
 }
+
+// Returns how far a position is from the nearest point that's found on a face, which has four
+// corners. It tries many straight lines across the face, and looks closer around each that's nearer
+// than its neighbors.
+pub fn plain_distance(face: [Point], position: Point) -> F64 {
+  corners = face.map(corner => corner - position)
+  count = 32
+  distances = List.filled_by(count + 1, at => distance_across(corners, F64(at) / F64(count)))
+  var least = F64.infinity()
+  for at, distance in distances {
+    (before, after) = (max(at - 1, 0), min(at + 1, count))
+    if distance > min(distances[before], distances[after]) { continue }
+
+    var low = F64(before) / F64(count), high = F64(after) / F64(count)
+    for _ in 0..50 {
+      third = (high - low) / 3.0
+      if distance_across(corners, low + third) < distance_across(corners, high - third) {
+        high -= third
+      } else {
+        low += third
+      }
+    }
+
+    least = min(least, min(distance, distance_across(corners, low)))
+  }
+
+  least
+}
+
+fn distance_across(corners: [Point], r: F64) -> F64 {
+  (from, to) = (corners[0].mix(corners[1], r), corners[3].mix(corners[2], r))
+  if from == to { return from.length() }
+  from.mix(to, (from.dot(from - to) / (to - from).length_squared()).clamp(0.0, 1.0)).length()
+}
