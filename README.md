@@ -154,14 +154,14 @@ Pass them as in `cellfind.Options { tolerance: 1e-6 }`.
   - 1e-12 of the largest coordinate of any corner
   - 1e-11 of the greatest width of any one cell, which is the most that two of its corners differ in x, in y or in z
   - 1e-150.
-- `max_iterations` is how many iterations of Newton's method a cell gets to accept or rule out a position. The default is 2,000, and most cells take under five. A cell gets about as many again to find its candidate.
+- `max_iterations` is how many iterations of Newton's method a cell gets to accept or rule out a position. The default is 2,000, and most cells take under five. A cell gets about as many again to find its candidate, and with 64 or fewer it also skips the [search of its faces](#how-it-works).
 
 A tolerance that you give is kept as given. If it's finer than the default, positions in a thin band just beyond it may be `:not_converged`. Beside a twisted cell, that band appears at tolerances under about 2e-12 of the cell's width, and is up to about 2e-13 of that width thick. Under about 1e-15 of a cell's coordinates, its own points may not converge either.
 
 ## How it works
 A tree of bounding boxes narrows the candidates, and Newton's method inverts each one's mapping, with its steps kept within the cell. Stopping short of a point doesn't show that it's outside. So a cell is only ruled out once a plane separates the point from each of its pieces, and it's halved until that happens or a piece reaches the point. A cell that runs out of iterations first, or has 2,000 pieces waiting, still accepts the point if its candidate is within the tolerance. Otherwise it has failed to converge. That can happen beside a cell that's folded or sheared almost flat, or with a tolerance that's finer than the default.
 
-A cell's candidate is found by halving too, until planes show that no piece is 0.1% nearer, or the iterations run out.
+A cell's candidate is found by halving too, until planes show that no piece is 0.1% nearer, or the iterations run out. If the cell might still have a nearer point, each of its faces is then searched without Newton's method. A face is swept out by a straight line, so that comes down to finding the nearest of those lines.
 
 On one core, a million cells are indexed in half a second. A query in a twisted block then takes 3 to 9 µs, or about 60 µs outside it. In a curved boundary layer, whose cells are 100,000 times as wide as they're thick, it takes 100 to 200 µs, or about 500 µs outside it. A good hint saves a tenth at most, since the lower-numbered candidates still have to be tried. test/large_mesh.stet measures these.
 
@@ -216,7 +216,9 @@ The tests use warped, folded, collapsed and very thin cells.
   - up to a few in a million, in a cell that's folded by joining corners
   - up to a few in ten thousand, in a needle that's a billion times as long as it's wide
   - up to a few in a hundred, in a pyramid that's flattened onto a twisted base.
-- **An outside position's candidate is close to the nearest.** It's under 0.1% farther off than the mesh's nearest point, apart from rounding. On square and mildly warped cells it's that very point, in the lowest-numbered of equally near cells. A cell that's folded almost flat can give a worse candidate without warning, though no worse than its nearest corner.
+- **An outside position's candidate is close to the nearest.** With the default options, it's under 0.1% farther off than the mesh's nearest point, apart from rounding. A cell that's folded almost flat can give a worse candidate without warning, though no worse than its nearest corner.
+  - The 0.1% holds for a thin tetrahedron, whether it's written as a wedge or a brick. It held at each of 40 million positions around those from a thousand to a billion times as long as they're thick. Up to 5 in 100,000 positions close to one were `:not_converged`, and so couldn't be snapped. That rose to about 1 in 1,000 when its corners were joined in any way at all, since some ways fold it.
+  - On square and mildly warped cells, the candidate is the nearest point itself, in the lowest-numbered of equally near cells. That held at each of over a million positions, up to 10,000 cells away, with corners moved by up to a quarter of a cell. Of two points whose distances differ only by rounding, it may be either.
 - A position is snapped whenever `locate` says that it's outside, with a candidate within a reach that isn't 0. The proofs would allow `:missed` from 0.9 of the reach on.
 - A transfer's counts are right, and `greatest_snap` is the distance of one of its snaps, or 0 if there's none.
 - Clutter does leave a row. With the default options, each of a warped mesh's own points has a row with one entry.

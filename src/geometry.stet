@@ -44,6 +44,10 @@ const iterations_for_nearest = 64
 // That leaves a candidate under 0.1% farther off than the nearest point.
 const nearer_share = 0.9991
 
+// The faces are only searched if they might have a point that's nearer by more than this share of
+// the largest offset. That's less than a mesh allows between distances that tie.
+const settled_share = 4.0 * F64.epsilon()
+
 pub fn Geometry.of(cell: Cell, points: [Point]) -> Geometry {
   proved require every point in cell.corners() { 0 <= point < points.size }
 
@@ -189,11 +193,14 @@ pub fn Geometry.verdict(self, position: Point, tolerance: F64, max_iterations: I
   :not_converged
 }
 
-// Returns the local coordinates of the nearest point to `position` that Newton's method finds. It
-// gives up early, with a poorer point, once the whole cell is known to be beyond `reach`.
+// Returns the local coordinates of the nearest point to `position` that it finds. It gives up
+// early, with a poorer point, once the whole cell is known to be beyond `reach`.
 //
-// The method can stop at a repeated corner, on the wrong side of a twist, or partway along a thin
-// cell. So the pieces that might have a nearer point are halved, the most promising first.
+// Newton's method can stop at a repeated corner, on the wrong side of a twist, or partway along a
+// thin cell. So the pieces that might have a nearer point are halved, the most promising first.
+// That only gets close, and can run out of iterations, so it ends by searching the faces, unless
+// it's allowed no more than one descent's iterations. The faces have the nearest point of any cell
+// that doesn't fold or hold the position.
 pub fn Geometry.nearest_local(self, position: Point, reach: F64, max_iterations: Int) -> Point {
   require max_iterations >= 1
 
@@ -225,7 +232,13 @@ pub fn Geometry.nearest_local(self, position: Point, reach: F64, max_iterations:
     lead = waiting.pop(is_more_promising) else panic("two halves were just added")
   }
 
-  nearest
+  if max_iterations <= iterations_for_nearest { return nearest }
+
+  // A lead's clearance was raised to allow for rounding, and this one has to be lowered instead.
+  clearance = max(first.clearance, lead.clearance - 2.0 * lead.piece.rounding(0.0))
+  to_beat = min(reach, least)
+  if to_beat - clearance <= settled_share * whole.patch.largest_offset() { return nearest }
+  whole.patch.nearest_on_faces(nearest, to_beat) else nearest
 }
 
 // A piece that has been searched. Apart from rounding, it has no point within `clearance`.

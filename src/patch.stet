@@ -1,5 +1,6 @@
 // A cell in space, and Newton's method on its mapping from local coordinates.
 
+import ./facet { Facet, Spot }
 import ./interpolation { fits, is_behind, is_unit, max_size }
 import ./linear { Linear }
 import ./shape { Point, Shape, max_corners }
@@ -64,6 +65,30 @@ pub fn Patch.approach(self, reach: F64, max_iterations: Int) -> Descent {
   if first.distance <= @corners[corner].length() { return first }
   second = @descend(@shape.corners()[corner], reach, max_iterations)
   Descent { ..second, iterations: first.iterations + second.iterations }
+}
+
+// Returns the local coordinates of the nearest point of any face, if that's nearer than `limit`.
+// `guess` is a point close to it, whose direction rules out the faces that are plainly too far.
+pub fn Patch.nearest_on_faces(self, guess: Point, limit: F64) -> Point? {
+  claim if result is some(local) { @shape.contains(local) }
+
+  zoom = @zoom()
+  away = -@mapping(zoom).linear_at(guess).gap.normalize_or_zero()
+  var nearest: Point? = none, least = limit * zoom
+  for outline in @shape.outlines() {
+    invariant if nearest is some(local) { @shape.contains(local) }
+
+    face = Facet.of(@corners, outline, zoom)
+    if face.corners.all(corner => corner.dot(away) > least) { continue }
+
+    Spot { a, b, offset } = face.nearest()
+    if offset.length() < least {
+      nearest = @shape.confine(Facet.of(@shape.corners(), outline).position_at(a, b))
+      least = offset.length()
+    }
+  }
+
+  nearest
 }
 
 // Returns how far any corner is from the query point along any axis.

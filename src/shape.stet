@@ -93,6 +93,40 @@ pub fn Shape.faces(self) -> [Face] {
   }
 }
 
+// The corners that go around a face. A triangle repeats its last.
+pub type Outline = [Int; 4]
+
+const quad_outlines: List<Outline> = [[0, 1, 2, 3]]
+
+const wedge_outlines: List<Outline> = [
+  [0, 2, 5, 3],
+  [0, 1, 4, 3],
+  [1, 2, 5, 4],
+  [0, 1, 2, 2],
+  [3, 4, 5, 5],
+]
+
+const brick_outlines: List<Outline> = [
+  [0, 3, 7, 4],
+  [1, 2, 6, 5],
+  [0, 1, 5, 4],
+  [3, 2, 6, 7],
+  [0, 1, 2, 3],
+  [4, 5, 6, 7],
+]
+
+pub fn Shape.outlines(self) -> [Outline] {
+  claim every outline in result {
+    every corner in outline { 0 <= corner < @corner_count }
+  }
+
+  match self {
+    :quad => quad_outlines[..]
+    :wedge => wedge_outlines[..]
+    :brick => brick_outlines[..]
+  }
+}
+
 // A way to halve a cell into two of its own shape: the edges to cut, each as a pair of corners.
 pub type Cut = List<(Int, Int)>
 

@@ -31,3 +31,13 @@ test "a cell contains just the local coordinates between its corners" {
   expect Shape.wedge.contains(local) == (is_in_cube and r + s <= 8)
   expect Shape.quad.contains(local) == (is_in_cube and t == 0)
 }
+
+test "each outline goes around one of the shape's faces" {
+  shape = each(Shape.all)
+  expect shape.outlines().size == shape.faces().size
+  for at, Face { origin, first, second, is_triangle, .. } in shape.faces() {
+    far = if is_triangle { second } else { first + second }
+    expect shape.outlines()[at].map(corner => shape.corners()[corner] - origin)
+      == [Point.zero(), first, far, second]
+  }
+}
