@@ -332,7 +332,6 @@ proof fn Mesh.accepts_at_corner(self, found: Location, position: Point, corner: 
 
   prove identical(found.local, kind.corners()[corner])
   shape.corner_has_all_weight(kind, corner)
-  prove shape.is_all_on(corner, found.weights)
   prove every other in @corners_of(found.cell) { other.is_finite() } by { prove is_in_range(other) }
   interpolation.one_weight_picks_point(corner, found.weights, @corners_of(found.cell), position)
 }

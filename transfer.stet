@@ -217,9 +217,7 @@ pub proof fn corners_keep_values(
       and transfer.outcomes[at / field.components] is :inside(found)
       and mesh.is_at_corner(positions[at / field.components], found.cell, corner)
       and transfer.sources[at / field.components] is some(source) {
-    position = positions[at / field.components]
-    prove mesh.is_placed(:inside(found), position, reach)
-    mesh.accepts_at_corner(found, position, corner)
+    mesh.accepts_at_corner(found, positions[at / field.components], corner)
     prove identical(source.weights, found.weights)
     source.gives_its_corner(moved[at], field, at % field.components, corner)
   }
@@ -454,12 +452,8 @@ proof fn Source.nan_follows_row(self, value: F64, field: Field, component: Int) 
 
   claim @can_list() and value.is_nan() == field.has_gap_in(@row(), component)
 
-  spec at_corners = field.column(component, @cell.corners())
   spec in_row = field.column(component, @row().map(entry => entry.point))
   prove field.has_gap_in(@row(), component) == any other in in_row { not other.is_finite() }
-  prove if every corner in at_corners { corner.is_finite() } {
-    every other in in_row { other.is_finite() }
-  }
 }
 
 proof fn Source.gives_its_corner(self, value: F64, field: Field, component: Int, corner: Int) {

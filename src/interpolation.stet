@@ -157,6 +157,8 @@ pub proof fn one_weight_picks_point(corner: Int, weights: [F64], points: [Point]
   }
 
   if not every point in points { point.is_finite() } { return }
+
+  // Each coordinate is blended by itself.
   one_weight_picks(corner, weights, along(0, points), points.size)
   one_weight_picks(corner, weights, along(1, points), points.size)
   one_weight_picks(corner, weights, along(2, points), points.size)

@@ -76,8 +76,6 @@ pub fn Patch.nearest_on_faces(self, guess: Point, limit: F64) -> Point? {
   away = -@mapping(zoom).linear_at(guess).gap.normalize_or_zero()
   var nearest: Point? = none, least = limit * zoom
   for outline in @shape.outlines() {
-    invariant if nearest is some(local) { @shape.contains(local) }
-
     face = Facet.of(@corners, outline, zoom)
     if face.corners.all(corner => corner.dot(away) > least) { continue }
 
