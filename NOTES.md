@@ -27,7 +27,6 @@
 - A position between 0.9 and 1 tolerance from a curved, thin or collapsed cell may be either accepted or outside, since deciding at exactly the tolerance could take any amount of work. So an `:outside` candidate may be at 0.9 to 1 tolerance. A nearer position is never outside.
 - A tolerance that's finer than the default may leave a band just beyond it that fails to converge.
 - Of equally near candidates, the lowest-numbered is returned. Distances count as equal if they differ only by rounding, and by no more than the tolerance. From so far off that rounding hides the tolerance, any of them may be.
-- Of equally near points in one cell, any may be the candidate.
 - A point that no cell uses isn't checked, and doesn't affect the default tolerance.
 - A tolerance has to be from 1e-150 to 1e50, and `max_iterations` at least 1.
 - One bad position fails the whole of `locate_all` or of a transfer, with a `BadPosition` that holds it. A bad reach is reported first.

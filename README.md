@@ -146,7 +146,7 @@ Points and cells are numbered from 0. A cell lists its corners in this order, go
 
 A quadrilateral is a surface in space, and needn't be flat. For a 2D mesh, use z = 0.
 
-**Avoid dented cells.** A cell with a corner that points inward folds out over its neighbor. It can take positions from that neighbor, and it gives poor values near the dent, though the corner itself gets its own. Nothing warns you of such a cell. If you split it at the dent, neither half folds.
+**Avoid dented cells.** A cell with a corner that points inward folds out over its neighbor. It can take positions from that neighbor, and it gives poor values near the dent, though the corner itself gets its own. Nothing warns you of such a cell.
 
 ## Options
 Pass them as in `cellfind.Options { tolerance: 1e-6 }`.
@@ -217,8 +217,8 @@ The tests use warped, folded, collapsed and very thin cells.
   - up to a few in ten thousand, in a needle that's a billion times as long as it's wide
   - up to a few in a hundred, in a pyramid that's flattened onto a twisted base.
 - **An outside position's candidate is close to the nearest.** With the default options, it's under 0.1% farther off than the mesh's nearest point, apart from rounding. A cell that's folded almost flat can give a worse candidate without warning, though no worse than its nearest corner.
-  - The 0.1% holds for a thin tetrahedron, whether it's written as a wedge or a brick. It held at each of 40 million positions around those from a thousand to a billion times as long as they're thick. Up to 5 in 100,000 positions close to one were `:not_converged`, and so couldn't be snapped. That rose to about 1 in 1,000 when its corners were joined in any way at all, since some ways fold it.
-  - On square and mildly warped cells, the candidate is the nearest point itself, in the lowest-numbered of equally near cells. That held at each of over a million positions, up to 10,000 cells away, with corners moved by up to a quarter of a cell. Of two points whose distances differ only by rounding, it may be either.
+  - The 0.1% holds for a thin tetrahedron, whether it's written as a wedge or a brick. It held at each of 40 million positions around those from a thousand to a billion times as long as they're thick. Up to 5 in 100,000 positions close to one were `:not_converged`, and so couldn't be snapped. With its corners repeated in unusual orders, that was up to about 1 in 1,000.
+  - On square and mildly warped cells, the candidate is the nearest point itself, in the lowest-numbered of equally near cells. That held at each of over a million positions, up to 10,000 cells away, with corners moved by up to a quarter of a cell. Of two points in one cell whose distances differ only by rounding, it may be either.
 - A position is snapped whenever `locate` says that it's outside, with a candidate within a reach that isn't 0. The proofs would allow `:missed` from 0.9 of the reach on.
 - A transfer's counts are right, and `greatest_snap` is the distance of one of its snaps, or 0 if there's none.
 - Clutter does leave a row. With the default options, each of a warped mesh's own points has a row with one entry.

@@ -107,9 +107,9 @@ fn Facet.slope(self, spot: Spot) -> F64 { spot.offset.dot(@rail(spot.a)) }
 // Says whether the distance may turn more than once between two rungs, which could hide a dip.
 //
 // The rungs are taken to be endless here, since their ends are on the rails, which are tried
-// anyway. The square of the distance is then start² - along² / length, where `along` is start ·
-// rung and `length` is rung². Its slope times length² is a polynomial of degree five, which has no
-// more roots than its terms have changes of sign.
+// anyway. The square of the distance is then start² - along² / length, where `along` is the dot
+// product of start and rung, and `length` is rung². Its slope times length² is a polynomial of
+// degree five, which has no more roots than its terms have changes of sign.
 fn Facet.may_turn_twice(self, from: F64, to: F64) -> Bool {
   (rail, twist) = (@rail(0.0), @rail(1.0) - @rail(0.0))
   (p, q, u, v) = (@start(from), @start(to), @rung(from), @rung(to))

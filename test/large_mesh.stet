@@ -123,7 +123,7 @@ fn is_right_row(mesh: Mesh, row: Row, placement: Placement, position: Point) -> 
     and (blended - position).length().is_near(distance, mesh.tolerance)
 }
 
-// Rounding leaves specks of weight on the other corners of these positions' cells.
+// Each of these positions is exactly a corner of its cell.
 fn time_own_points(mesh: Mesh, count: Size) {
   start = Clock.monotonic()
   transfer = Transfer(mesh, mesh.points[..count], 0.0)
