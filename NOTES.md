@@ -1,8 +1,5 @@
 # Notes
 
-## Open questions
-- Should `Mesh.blend` also ignore a NaN at a corner that has no weight? The rule about rows names only transfers, and `blend` has no row. So today it's the plain weighted sum, which is NaN if any corner is.
-
 ## Rules that must always hold
 1. The weights that I get, in a location or in its row, are never negative, and sum to one.
 2. When my point is found, blending the cell's corners by those weights gives it back, within the tolerance.
@@ -14,28 +11,17 @@
 8. A transfer's reach never changes the answer for a position that's inside, and nothing is snapped from beyond the reach.
 9. I'm never told that a position is missed when a cell comes within 0.9 of the reach, however warped the cell is and however few the iterations.
 10. A transferred value never leaves the range of the finite corner values that it was blended from.
-11. A row names only corners of its position's cell, and none twice.
-12. Every point whose weight is a millionth or more is in its position's row.
-13. A NaN or an infinity at a point that isn't in my position's row never makes its transferred value NaN.
-14. When my position is exactly a corner of the cell that it's inside, a transfer gives me that corner's value exactly, if it's finite.
+11. A row names only corners of its position's cell, and none twice. It has every point whose weight is a millionth or more.
+12. A NaN or an infinity at a point that isn't in my position's row never makes its transferred value NaN.
+13. When my position is exactly a corner of the cell that it's inside, a transfer gives me that corner's value exactly, if it's finite.
 
 ## Other rules
-- The tolerance is a distance in the mesh's units, and not a margin on local coordinates.
-- A quadrilateral is a surface in space, which accepts the points within the tolerance of it.
-- A cell that couldn't rule a position out, and whose candidate is within the tolerance, accepts it like any other cell.
-- A cell that still fails to converge gives way to a higher-numbered one that accepts the point. Failure to converge is reported when no cell accepts it.
-- A position between 0.9 and 1 tolerance from a curved, thin or collapsed cell may be either accepted or outside, since deciding at exactly the tolerance could take any amount of work. So an `:outside` candidate may be at 0.9 to 1 tolerance. A nearer position is never outside.
-- A tolerance that's finer than the default may leave a band just beyond it that fails to converge.
+- A position between 0.9 and 1 tolerance from a curved, thin or collapsed cell may be either accepted or outside, since deciding at exactly the tolerance could take any amount of work. So an `:outside` candidate may be at 0.9 to 1 tolerance.
+- If `locate`'s candidate is beyond the reach, an outside position may still be snapped to another point that's within it. Between 0.9 and 1 reach from the mesh, such a position may be either snapped or missed.
 - Of equally near candidates, the lowest-numbered is returned. Distances count as equal if they differ only by rounding, and by no more than the tolerance. From so far off that rounding hides the tolerance, any of them may be.
-- A point that no cell uses isn't checked, and doesn't affect the default tolerance.
+- A point that no cell uses isn't checked, and doesn't affect the default tolerance. A field at the points still has values for it.
 - A tolerance has to be from 1e-150 to 1e50, and `max_iterations` at least 1.
 - One bad position fails the whole of `locate_all` or of a transfer, with a `BadPosition` that holds it. A bad reach is reported first.
 - A coordinate of -0 is exactly at 0, and a value of -0 at a point may be transferred as 0.
 - `blend` panics unless it's given one value for each point, and a location that fits the mesh.
-- An outside position is snapped to `locate`'s candidate whenever that's within the reach, unless the reach is 0. If the candidate is beyond it, the position may still be snapped to another point that's within it.
-- A position between 0.9 and 1 reach from the mesh may be either snapped or missed, if `locate`'s candidate is beyond the reach.
-- An outside position that can be neither snapped nor shown to be missed is not converged, and has `locate`'s candidate. That never happens with a reach that's no more than the tolerance, or beside ordinary twisted cells with the default options.
-- A field at the points has values for every point, even one that no cell uses.
-- A repeated corner's weights are added up before they're compared with a millionth.
-- A weight under a millionth stays wherever the row wouldn't give its position back without it, and a NaN at its point then counts.
-- Clutter leaves a row lightest first, and equal weights leave or stay together. So a weight stays if a lighter one has to, even if the row could do without it.
+- What stays in a row goes by each point's whole weight, after a repeated corner's weights are added up. Equal weights leave or stay together, and a weight stays if a lighter one has to, even if the row could do without it.
