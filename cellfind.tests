@@ -3,6 +3,7 @@ import vectors { vec3 }
 import ./src/samples {
   plain_distance, plain_position, random_local, random_offset, tilt, warped_corners,
 }
+import ./test/grid { Grid }
 
 // The sample meshes have this many unit cells along each side.
 const side = 3
@@ -50,22 +51,20 @@ const long_wedge: List<Point> = [
 // Returns a block of bricks and pairs of wedges, with quadrilaterals on some of the bricks' faces.
 // Each point is moved by up to `warp` along each axis, and the cells are numbered at random.
 fn mixed_mesh(edit rng: Rng, warp: F64, options: Options = Options {}) -> Mesh {
-  (row, layer) = (side + 1, (side + 1) * (side + 1))
-  points = List.filled_by(layer * row, i => {
-    vec3(F64(i % row), F64(i / row % row), F64(i / layer)) + random_offset(edit rng, warp)
-  })
+  block = Grid { side }
+  points = block.points().map(point => point + random_offset(edit rng, warp))
 
   var cells = List<Cell>()
-  for column in 0..side * side {
+  for column in 0..block.column_count() {
     is_split = rng.chance(0.5)
     for level in 0..side {
-      a = column % side + column / side * row + level * layer
-      (b, c, d) = (a + 1, a + row + 1, a + row)
+      [a, b, c, d, e, f, g, h] = block.cube(column, level)
       if is_split {
-        cells.push(:wedge([a, b, c, a + layer, b + layer, c + layer]))
-        cells.push(:wedge([a, d, c, a + layer, d + layer, c + layer]))
+        // These two go around in opposite directions.
+        cells.push(:wedge([a, b, c, e, f, g]))
+        cells.push(:wedge([a, d, c, e, h, g]))
       } else {
-        cells.push(:brick([a, b, c, d, a + layer, b + layer, c + layer, d + layer]))
+        cells.push(:brick([a, b, c, d, e, f, g, h]))
         if rng.chance(0.5) { cells.push(:quad([a, b, c, d])) }
       }
     }
@@ -92,18 +91,13 @@ fn lone_cell(corners: [Point], options: Options = Options {}) -> Mesh {
 
 // Returns a block of `count` bricks along each side, numbered along x, then y, then z.
 fn brick_block(count: Int, spacing: F64) -> Mesh {
-  (row, layer) = (count + 1, (count + 1) * (count + 1))
-  points = List.filled_by(layer * row, i => {
-    vec3(F64(i % row), F64(i / row % row), F64(i / layer)) * spacing
-  })
+  block = Grid { side: count }
+  var cells = List<Cell>()
+  for level in 0..count {
+    for column in 0..block.column_count() { cells.push(:brick(block.cube(column, level))) }
+  }
 
-  cells: List<Cell> = List.filled_by(count * count * count, i => {
-    a = i % count + i / count % count * row + i / count / count * layer
-    (b, c, d) = (a + 1, a + row + 1, a + row)
-    :brick([a, b, c, d, a + layer, b + layer, c + layer, d + layer])
-  })
-
-  Mesh(points, cells)
+  Mesh(block.points().map(point => point * spacing), cells)
 }
 
 fn Mesh.corner_points(self, cell: Int) -> List<Point> {

@@ -4,9 +4,10 @@
 import cellfind { Cell, Field, Mesh, Outcome, Placement, Point, Row, RowEntry, Transfer }
 import random { Rng }
 import vectors { vec3 }
+import ./grid { Grid }
 
 // A quarter of the columns are pairs of wedges, so this makes just over a million cells.
-const side = 93
+const block = Grid { side: 93 }
 
 // A position, and the cell that holds it, if any does.
 data Probe { position: Point, cell: Int? }
@@ -25,12 +26,8 @@ fn twisted(p: Point) -> Point {
 fn layered(p: Point) -> Point { vec3(p.x, p.y, 0.5 * p.x * p.y + 1e-5 * p.z) }
 
 fn probe_mesh(name: Str, warp: fn(Point) -> Point, count: Size) {
-  row = side + 1
-  points = List.filled_by(row * row * row, i => {
-    warp(vec3(F64(i % row), F64(i / row % row), F64(i / row / row)) / F64(side))
-  })
-
-  cells = grid_cells()
+  points = block.points().map(point => warp(point / F64(block.side)))
+  cells = bricks_and_wedges()
   start = Clock.monotonic()
   mesh = Mesh(points, cells)
   Console.print("{name}: {mesh.cells.size} cells, indexed in {Clock.monotonic() - start}")
@@ -151,18 +148,16 @@ fn micros_each(total: Duration, count: Int) -> Text {
   (total.float_seconds() * 1e6 / F64(count)).to_fixed(2)
 }
 
-fn grid_cells() -> List<Cell> {
-  (row, layer) = (side + 1, (side + 1) * (side + 1))
+fn bricks_and_wedges() -> List<Cell> {
   var cells = List<Cell>()
-  for level in 0..side {
-    for column in 0..side * side {
-      a = column % side + column / side * row + level * layer
-      (b, c, d) = (a + 1, a + row + 1, a + row)
+  for level in 0..block.side {
+    for column in 0..block.column_count() {
+      [a, b, c, d, e, f, g, h] = block.cube(column, level)
       if column % 4 == 0 {
-        cells.push(:wedge([a, b, c, a + layer, b + layer, c + layer]))
-        cells.push(:wedge([a, c, d, a + layer, c + layer, d + layer]))
+        cells.push(:wedge([a, b, c, e, f, g]))
+        cells.push(:wedge([a, c, d, e, g, h]))
       } else {
-        cells.push(:brick([a, b, c, d, a + layer, b + layer, c + layer, d + layer]))
+        cells.push(:brick([a, b, c, d, e, f, g, h]))
       }
     }
   }
