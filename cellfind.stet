@@ -3,7 +3,7 @@
 
 pub module
 
-part rows, search, snap, transfer, src/proofs/totals
+part rows, search, snap, tolerance, transfer, src/proofs/totals
 
 import vectors { Axis }
 import ./src/box_tree { BoxTree, Walk }
@@ -24,14 +24,6 @@ pub const max_coordinate = 1e50
 
 // The square of a much shorter distance would round to zero, and so pass for a perfect fit.
 pub const min_tolerance = 1e-150
-
-// The default tolerance is at least this share of the largest coordinate, which is some 4,500
-// rounding errors.
-const coordinate_share = 1e-12
-
-// It's also at least this share of any cell's width. What a cell allows for rounding grows with its
-// width, and has to fit in a tenth of the tolerance for every position to be decided.
-const width_share = 1e-11
 
 pub data Options {
   // A cell accepts a point that's within this distance of it, in the mesh's own units. The default
@@ -119,68 +111,6 @@ pub type Mesh {
     }
   }
 
-spec fn has_corners(points: [Point], cell: Cell) -> Bool {
-  every point in cell.corners() { 0 <= point < points.size }
-}
-
-spec fn is_usable(points: [Point], cell: Cell) -> Bool {
-  every point in cell.corners() { 0 <= point < points.size and is_in_range(points[point]) }
-}
-
-spec fn are_usable(options: Options) -> Bool {
-  options.max_iterations >= 1
-    and if options.tolerance is some(given) { min_tolerance <= given <= max_coordinate }
-}
-
-// No corner has a coordinate beyond `size`, and one has that much, unless it's zero.
-spec fn is_largest_coordinate(size: F64, points: [Point], cells: [Cell]) -> Bool {
-  (every cell in cells { stay_within(size, points, cell.corners()) })
-    and (size == 0.0 or any cell in cells { reaches(size, points, cell) })
-}
-
-spec fn stay_within(size: F64, points: [Point], corners: [Int]) -> Bool {
-  every point in corners {
-    0 <= point < points.size and points[point].max_abs_component() <= size
-  }
-}
-
-spec fn reaches(size: F64, points: [Point], cell: Cell) -> Bool {
-  any point in cell.corners() {
-    0 <= point < points.size and points[point].max_abs_component() == size
-  }
-}
-
-// No two corners of a cell differ by more than `width` in x, y or z, and two differ by that much,
-// unless it's zero.
-spec fn is_greatest_width(width: F64, points: [Point], cells: [Cell]) -> Bool {
-  (every cell in cells { is_no_wider(width, points, cell) })
-    and (width == 0.0 or any cell in cells { spans(width, points, cell) })
-}
-
-spec fn is_no_wider(width: F64, points: [Point], cell: Cell) -> Bool {
-  every axis: Axis { is_no_wider_along(axis, width, points, cell) }
-}
-
-spec fn is_no_wider_along(axis: Axis, width: F64, points: [Point], cell: Cell) -> Bool {
-  has_corners(points, cell) and every a in cell.corners() {
-    every b in cell.corners() {
-      points[a].component(axis) - points[b].component(axis) <= width
-    }
-  }
-}
-
-spec fn spans(width: F64, points: [Point], cell: Cell) -> Bool {
-  any axis: Axis { spans_along(axis, width, points, cell) }
-}
-
-spec fn spans_along(axis: Axis, width: F64, points: [Point], cell: Cell) -> Bool {
-  has_corners(points, cell) and any a in cell.corners() {
-    any b in cell.corners() {
-      points[a].component(axis) - points[b].component(axis) == width
-    }
-  }
-}
-
 // Checks a mesh and indexes its cells, which are numbered from 0 in the order given.
 pub fn Mesh.new(
   take points: List<Point>,
@@ -205,11 +135,9 @@ pub fn Mesh.new(
     }
   }
 
+  // This is what refuses a bad corner, so it's needed even if a tolerance is given.
   largest = largest_coordinate(points, cells)
-  tolerance = options.tolerance else max(
-    max(coordinate_share * largest, width_share * greatest_width(points, cells)),
-    min_tolerance,
-  )
+  tolerance = options.tolerance else default_tolerance(largest, greatest_width(points, cells))
   if not min_tolerance <= tolerance <= max_coordinate { fail :bad_tolerance }
   if options.max_iterations < 1 { fail :bad_max_iterations }
 
@@ -235,29 +163,6 @@ pub fn Mesh.locate(self, position: Point, hint: Int? = none) -> Outcome fails Ba
 
   if not is_in_range(position) { fail BadPosition { position } }
   @outcome(@scan_from(hint, position), position)
-}
-
-pub proof fn hint_changes_nothing(mesh: Mesh, position: Point, hint: Int?) {
-  claim if mesh.locate(position, hint) returns hinted {
-    if mesh.locate(position) returns unhinted { identical(hinted, unhinted) }
-  }
-}
-
-// A position that's exactly a corner of the cell that it's inside is located at that corner.
-pub proof fn corners_are_exact(mesh: Mesh, position: Point, hint: Int?, corner: Int) {
-  claim if mesh.locate(position, hint) returns outcome
-      and outcome is :inside(found)
-      and mesh.is_at_corner(position, found.cell, corner) {
-    found.local == shape_of(mesh.cells[found.cell]).corners()[corner]
-      and found.distance == 0.0
-      and shape.is_all_on(corner, found.weights)
-  }
-
-  if mesh.locate(position, hint) returns outcome
-      and outcome is :inside(found)
-      and mesh.is_at_corner(position, found.cell, corner) {
-    mesh.accepts_at_corner(found, position, corner)
-  }
 }
 
 // Locates each position in turn, with the last cell found as the hint for the next.
@@ -304,6 +209,43 @@ pub fn Mesh.blend(self, location: Location, values: [F64]) -> F64 {
   total
 }
 
+fn is_in_range(point: Point) -> Bool {
+  size = point.abs()
+  size.x <= max_coordinate and size.y <= max_coordinate and size.z <= max_coordinate
+}
+
+spec fn is_usable(points: [Point], cell: Cell) -> Bool {
+  every point in cell.corners() { 0 <= point < points.size and is_in_range(points[point]) }
+}
+
+spec fn are_usable(options: Options) -> Bool {
+  options.max_iterations >= 1
+    and if options.tolerance is some(given) { min_tolerance <= given <= max_coordinate }
+}
+
+pub proof fn hint_changes_nothing(mesh: Mesh, position: Point, hint: Int?) {
+  claim if mesh.locate(position, hint) returns hinted {
+    if mesh.locate(position) returns unhinted { identical(hinted, unhinted) }
+  }
+}
+
+// A position that's exactly a corner of the cell that it's inside is located at that corner.
+pub proof fn corners_are_exact(mesh: Mesh, position: Point, hint: Int?, corner: Int) {
+  claim if mesh.locate(position, hint) returns outcome
+      and outcome is :inside(found)
+      and mesh.is_at_corner(position, found.cell, corner) {
+    found.local == shape_of(mesh.cells[found.cell]).corners()[corner]
+      and found.distance == 0.0
+      and shape.is_all_on(corner, found.weights)
+  }
+
+  if mesh.locate(position, hint) returns outcome
+      and outcome is :inside(found)
+      and mesh.is_at_corner(position, found.cell, corner) {
+    mesh.accepts_at_corner(found, position, corner)
+  }
+}
+
 // The weights of any location that `locate` returns are the shape functions of its local
 // coordinates. Blending a field by them interpolates it there, apart from rounding.
 pub proof fn blend_interpolates(
@@ -330,83 +272,4 @@ pub proof fn blend_interpolates(
       scale,
     )
   }
-}
-
-// Checks every corner of every cell on the way. A point that no cell uses is never looked at.
-fn largest_coordinate(points: [Point], cells: [Cell]) -> F64 fails MeshError {
-  claim if succeeds { 0.0 <= result <= max_coordinate }
-  claim succeeds == every cell in cells { is_usable(points, cell) }
-  claim if succeeds { is_largest_coordinate(result, points, cells) }
-
-  var largest = 0.0
-  for number, cell in cells {
-    invariant every other in cells[..number] { stay_within(largest, points, other.corners()) }
-    invariant largest == 0.0 or any other in cells { reaches(largest, points, other) }
-
-    for at, point in cell.corners() {
-      invariant every other in cells[..number] { stay_within(largest, points, other.corners()) }
-      invariant stay_within(largest, points, cell.corners()[..at])
-      invariant largest == 0.0 or any other in cells { reaches(largest, points, other) }
-
-      corner = points.get(point) else fail :no_such_point(number, point)
-      if not is_in_range(corner) { fail :bad_point(point) }
-      largest = max(largest, corner.max_abs_component())
-    }
-  }
-
-  largest
-}
-
-fn greatest_width(points: [Point], cells: [Cell]) -> F64 {
-  proved require every cell in cells { is_usable(points, cell) }
-
-  claim 0.0 <= result <= 2.0 * max_coordinate
-  claim is_greatest_width(result, points, cells)
-
-  var greatest = 0.0
-  for number, cell in cells {
-    invariant 0.0 <= greatest <= 2.0 * max_coordinate
-    invariant every other in cells[..number] { is_no_wider(greatest, points, other) }
-    invariant greatest == 0.0 or any other in cells { spans(greatest, points, other) }
-
-    greatest = max(greatest, width_of(cell, points))
-  }
-
-  greatest
-}
-
-fn width_of(cell: Cell, points: [Point]) -> F64 {
-  proved require is_usable(points, cell)
-
-  claim 0.0 <= result <= 2.0 * max_coordinate
-  claim is_no_wider(result, points, cell) and spans(result, points, cell)
-
-  max(max(width_along(0, cell, points), width_along(1, cell, points)), width_along(2, cell, points))
-}
-
-fn width_along(axis: Axis, cell: Cell, points: [Point]) -> F64 {
-  proved require is_usable(points, cell)
-
-  claim 0.0 <= result <= 2.0 * max_coordinate
-  claim is_no_wider_along(axis, result, points, cell) and spans_along(axis, result, points, cell)
-
-  corners = cell.corners()
-  var low = points[corners[0]].component(axis), high = low
-  for at, point in corners {
-    invariant -max_coordinate <= low <= high <= max_coordinate
-    invariant every other in corners[..at] { low <= points[other].component(axis) <= high }
-    invariant any other in corners { identical(points[other].component(axis), low) }
-    invariant any other in corners { identical(points[other].component(axis), high) }
-
-    coordinate = points[point].component(axis)
-    if coordinate < low { low = coordinate }
-    if coordinate > high { high = coordinate }
-  }
-
-  high - low
-}
-
-fn is_in_range(point: Point) -> Bool {
-  size = point.abs()
-  size.x <= max_coordinate and size.y <= max_coordinate and size.z <= max_coordinate
 }
