@@ -3,7 +3,7 @@
 
 pub module
 
-part field, rows, search, snap, tolerance, transfer, src/proofs/totals
+part candidate, field, rows, search, snap, tolerance, transfer, src/proofs/totals
 
 import vectors { Axis }
 import ./src/box_tree { BoxTree, Walk }
