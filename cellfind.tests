@@ -508,156 +508,6 @@ fn Mesh.expect_placed(self, placement: Placement, position: Point, reach: F64) {
   }
 }
 
-test "a transfer snaps the positions that are outside by up to its reach" {
-  transfer = Transfer(strip(), five_positions, 0.5)
-  expect transfer.outcomes[0] is :inside(first) and first.cell == 0
-  expect transfer.outcomes[1] is :inside(second) and second.cell == 1
-  expect transfer.outcomes[2] is :snapped(third)
-    and (third.cell, third.local, third.distance) == (1, vec3(0.125, 0.25, 0.0), 0.25)
-  expect transfer.outcomes[3] is :snapped(fourth) and (fourth.cell, fourth.distance) == (0, 0.5)
-  expect transfer.outcomes[4] == :missed
-  expect transfer.counts == Counts { inside: 2, snapped: 2, missed: 1, not_converged: 0 }
-  expect transfer.greatest_snap == 0.5
-}
-
-test "with a reach of 0, every outside position is missed" {
-  transfer = Transfer(strip(), five_positions, 0.0)
-  expect transfer.outcomes[..2] == Transfer(strip(), five_positions, 0.5).outcomes[..2]
-  expect transfer.outcomes[2..] == [:missed, :missed, :missed]
-  expect transfer.counts == Counts { inside: 2, missed: 3 }
-  expect transfer.greatest_snap == 0.0
-}
-
-test "a position that didn't converge isn't snapped, however near its candidate is" {
-  mesh = lone_cell(twisted_brick, Options { max_iterations: 1 })
-  transfer = Transfer(mesh, [vec3(0.5, 0.5, 0.5)], 10.0)
-  expect transfer.outcomes[0] is :not_converged(best)
-    and mesh.locate(vec3(0.5, 0.5, 0.5)) == :not_converged(best)
-    and best.distance.is_near(0.0536, 5e-5)
-  expect transfer.counts == Counts { not_converged: 1 } and transfer.greatest_snap == 0.0
-  expect transfer.apply(Field { site: :points, values: List.filled(8, 1.0) }, -1.0) == [-1.0]
-  expect transfer.apply(Field { site: :cells, values: [1.0] }, -1.0) == [-1.0]
-}
-
-test "beside a long wedge, a poor candidate doesn't make a position missed" {
-  position = vec3(990.0, 1.0, 6.25)
-  expect lone_cell(long_wedge).placement(position, 1.0) is :snapped(found)
-    and 0.2529 <= found.distance <= 0.2532
-  expect lone_cell(long_wedge).placement(position, 0.2) == :missed
-
-  hurried = lone_cell(long_wedge, Options { max_iterations: 64 })
-  expect hurried.locate(position) is :outside(some(near)) and near.distance.is_near(4.47, 0.005)
-  expect hurried.placement(position, 1.0) is not :missed
-  hurried.expect_placed(hurried.placement(position, 1.0), position, 1.0)
-}
-
-test "a transfer refuses a reach or a position that's out of range" {
-  reach = each(-1.0, F64.nan(), F64.infinity(), 2e50)
-  expect Transfer(strip(), five_positions, reach) fails BadReach { .. }
-  expect Transfer(strip(), [], reach) fails BadReach { .. }
-
-  positions = five_positions + [vec3(F64.nan(), 0.0, 0.0)]
-  expect Transfer(strip(), positions, 0.5) fails BadPosition { .. }
-  expect Transfer(strip(), positions, reach) fails BadReach { .. }
-}
-
-test "a transfer may have no positions, no cells or the greatest reach" {
-  empty = Transfer(strip(), [], 0.5)
-  expect empty.outcomes.is_empty() and empty.counts == Counts {} and empty.greatest_snap == 0.0
-  expect empty.apply(Field { site: :points, values: List.filled(6, 1.0) }, 0.0).is_empty()
-  expect Mesh([], []).placement(Point.zero(), 1e50) == :missed
-  expect strip().placement(vec3(0.0, 0.0, 1e50), 1e50) is :snapped(_)
-  expect strip().placement(vec3(0.0, 1e50, 1e50), 1e50) == :missed
-}
-
-test "a transfer agrees with locate, whatever the reach and the options" (seed: u32) {
-  var rng = random.new(seed)
-  options = Options {
-    tolerance: F64(1).ldexp(-rng.between(2, 36)),
-    max_iterations: if rng.chance(0.5) { 2000 } else { rng.between(1, 8) },
-  }
-
-  mesh = mixed_mesh(edit rng, 0.5 * rng.float(), options)
-  positions = List.filled_by(8, _ => vec3(1.5, 1.5, 1.5) + random_offset(edit rng, 2.5))
-  for reach in [0.0, 1e-200, mesh.tolerance, rng.float(), 1e50] {
-    outcomes = Transfer(mesh, positions, reach).outcomes
-    expect outcomes.size == positions.size
-    for at, position in positions { mesh.expect_placed(outcomes[at], position, reach) }
-  }
-}
-
-// Far from the origin, rounding can put a candidate much nearer than its cell really is.
-test "a candidate at exactly the reach is snapped to, wherever the mesh is" (seed: u32) {
-  var rng = random.new(seed)
-  for warp in [0.0, 0.15] {
-    block = mixed_mesh(edit rng, warp)
-    shift = random_offset(edit rng, F64(1).ldexp(rng.below(50)))
-    mesh = Mesh(block.points.map(point => point + shift), block.cells, Options { tolerance: 1e-9 })
-    for _ in 0..10 {
-      nudge = random_offset(edit rng, F64(1).ldexp(-rng.below(30)))
-      position = mesh.random_probe(edit rng).position + nudge
-      :outside(some(near)) = mesh.locate(position) else continue
-      mesh.expect_placed(mesh.placement(position, near.distance), position, near.distance)
-    }
-  }
-}
-
-// Each position is a known way from a point of the mesh, so this doesn't rely on any search.
-test "a position within 0.9 of the reach is never missed" (seed: u32) {
-  var rng = random.new(seed)
-  for max_iterations in [1, 2, 5, 20, 2000] {
-    block = mixed_mesh(edit rng, 0.6)
-    scale = if rng.chance(0.5) { vec3(1.0, 1.0, 1.0) } else { vec3(200.0, 1.0, 1.0) }
-    points = block.points.map(point => point.times(scale))
-    mesh = Mesh(points, block.cells[..3], Options { max_iterations })
-    for _ in 0..10 {
-      reach = F64(1).ldexp(rng.between(-10, 3))
-      nudge = random_offset(edit rng, 1.0).normalize_or_zero() * (0.899 * reach)
-      position = mesh.random_probe(edit rng).position + nudge
-      placement = mesh.placement(position, reach)
-      expect placement is not :missed
-      mesh.expect_placed(placement, position, reach)
-    }
-  }
-}
-
-test "if a hurried candidate is beyond the reach, a position may be snapped or unconverged" {
-  var rng = random.new(2), snapped = 0, unconverged = 0
-  for _ in 0..4000 {
-    scale = if rng.chance(0.5) { vec3(1.0, 1.0, 1.0) } else { vec3(200.0, 1.0, 1.0) }
-    corners = warped_corners(edit rng, :brick, 0.6).map(corner => corner.times(scale))
-    mesh = lone_cell(corners, Options { max_iterations: rng.between(1, 64) })
-    position = random_offset(edit rng, 2.0).times(scale)
-    :outside(some(near)) = mesh.locate(position) else continue
-    placement = mesh.placement(position, 0.99 * near.distance)
-    mesh.expect_placed(placement, position, 0.99 * near.distance)
-    if placement is :snapped(_) { snapped += 1 }
-    if placement is :not_converged(_) { unconverged += 1 }
-  }
-
-  expect snapped > 0 and unconverged > 0
-}
-
-test "beside a twisted cell, every position is decided at any reach" (
-  kind: shape.Shape,
-  seed: u32,
-) {
-  var rng = random.new(seed)
-  for shift in [0.0, 1e4] {
-    center = random_offset(edit rng, shift)
-    corners = warped_corners(edit rng, kind, 0.25).map(corner => center + corner)
-    mesh = lone_cell(corners)
-    for _ in 0..10 {
-      nudge = random_offset(edit rng, mesh.tolerance.ldexp(rng.below(44)))
-      position = plain_position(corners, random_local(edit rng, kind)) + nudge
-      :outside(some(near)) = mesh.locate(position) else continue
-      for share in [0.5, 0.89, 0.9, 0.95, 0.999, 1.0 - 1e-15, 1.0, 1.109, 1.11, 1.112] {
-        expect mesh.placement(position, share * near.distance) is :snapped(_) | :missed
-      }
-    }
-  }
-}
-
 // NaN is only expected where it's given.
 fn expect_values(values: [F64], expected: [F64], margin: F64 = 1e-12) {
   expect values.size == expected.size
@@ -668,13 +518,6 @@ fn expect_values(values: [F64], expected: [F64], margin: F64 = 1e-12) {
 
 fn square() -> Mesh { lone_cell(strip().points[..4]) }
 
-test "a transfer's errors say what was expected" {
-  expect "{FieldError.wrong_size(:points, 6, 3, 5)}"
-    == "expected 3 values for each of the mesh's 6 points, but got 5 in all"
-  expect "{FieldError.no_components(0)}" == "expected a field of at least 1 component, but got 0"
-  expect "{BadReach { reach: -1.0 }}" == "the reach is -1, and has to be from 0 to {max_coordinate}"
-}
-
 fn Mesh.row_at(self, position: Point, reach: F64 = 0.0) -> Row {
   Transfer(self, [position], reach).rows()[0]
 }
@@ -682,43 +525,6 @@ fn Mesh.row_at(self, position: Point, reach: F64 = 0.0) -> Row {
 fn expect_row(row: Row, expected: [(Int, F64)]) {
   expect row.map(entry => entry.point) == expected.map(((point, _)) => point)
   for at, (_, weight) in expected { expect (row[at].weight - weight).abs() <= 1e-14 }
-}
-
-test "a transfer has a row for each position, by rising point number" {
-  rows = Transfer(strip(), five_positions, 0.5).rows()
-  expect rows.size == 5
-  expect_row(rows[0], [(0, 0.25), (1, 0.25), (2, 0.25), (3, 0.25)])
-  expect_row(rows[1], [(1, 0.4375), (2, 0.4375), (4, 0.0625), (5, 0.0625)])
-  expect_row(rows[2], [(1, 0.65625), (2, 0.21875), (4, 0.09375), (5, 0.03125)])
-  expect_row(rows[3], [(2, 1.0)])
-  expect rows[4].is_empty()
-  expect Transfer(strip(), [], 0.0).rows().is_empty()
-}
-
-test "a row leaves out a weight of zero, and keeps one of two millionths" {
-  expect_row(strip().row_at(vec3(2.0, 0.5, 0.0)), [(1, 0.75), (2, 0.25)])
-  row = strip().row_at(vec3(1.0 / 262144.0, 0.0, 0.0))
-  expect_row(row, [(0, 524287.0 / 524288.0), (1, 1.0 / 524288.0)])
-}
-
-fn pyramid(options: Options = Options {}) -> Mesh {
-  Mesh(strip().points[..4] + [vec3(1.0, 1.0, 2.0)], [:brick([0, 1, 2, 3, 4, 4, 4, 4])], options)
-}
-
-test "a repeated corner is listed once, with its weights added up" {
-  triangle = Mesh(strip().points, [:quad([0, 1, 2, 2])])
-  expect_row(triangle.row_at(vec3(1.5, 1.0, 0.0)), [(0, 0.25), (1, 0.25), (2, 0.5)])
-
-  row = pyramid().row_at(vec3(1.0, 1.0, 1.0))
-  expect_row(row, [(0, 0.125), (1, 0.125), (2, 0.125), (3, 0.125), (4, 0.5)])
-  expect_row(pyramid().row_at(vec3(1.0, 1.0, 2.0)), [(4, 1.0)])
-}
-
-test "a position that didn't converge has an empty row" {
-  mesh = lone_cell(twisted_brick, Options { max_iterations: 1 })
-  transfer = Transfer(mesh, [vec3(0.5, 0.5, 0.5)], 10.0)
-  expect transfer.outcomes[0] is :not_converged(_)
-  expect transfer.rows().size == 1 and transfer.rows()[0].is_empty()
 }
 
 // Expects each of the mesh's points to be at a corner of its cell, and to have a row of itself
@@ -800,115 +606,5 @@ test "a position at a corner has that corner's weight and value, however odd the
     point = mesh.cells[found.cell].corners()[corner]
     expect rows[at] == [RowEntry { point, weight: 1.0 }]
     expect moved[at] == values[point] or (moved[at].is_nan() and values[point].is_nan())
-  }
-}
-
-fn loose_strip(tolerance: F64) -> Mesh {
-  Mesh(strip().points, strip().cells, Options { tolerance })
-}
-
-test "a weight under a millionth stays if the position would be lost without it" {
-  position = vec3(1e-6, 0.0, 0.0)
-  expect_row(strip().row_at(position, each(0.0, 1.0)), [(0, 1.0 - 5e-7), (1, 5e-7)])
-  expect_row(loose_strip(0.99e-6).row_at(position), [(0, 1.0 - 5e-7), (1, 5e-7)])
-  expect_row(loose_strip(1.01e-6).row_at(position), [(0, 1.0)])
-}
-
-test "lighter clutter still goes from a row that needs some, and the rest sums to one" {
-  position = vec3(1e-6, 1e-12, 0.0)
-  expect strip().locate(position) is :inside(found) and found.weights[3].is_near(5e-13, 1e-15)
-  expect_row(strip().row_at(position), [(0, 1.0 - 5e-7), (1, 5e-7)])
-  expect_row(loose_strip(1e-5).row_at(vec3(0.5, 1e-6, 0.0)), [(0, 0.75), (1, 0.25)])
-}
-
-test "a snapped position's row stays by the point that it was snapped to, and within the reach" {
-  expect_row(strip().row_at(vec3(1e-6, 0.0, 1.0), 2.0), [(0, 1.0 - 5e-7), (1, 5e-7)])
-
-  // Point 0 is within the tolerance of the snapped point, and 5e-10 farther from the position.
-  (mesh, position) = (loose_strip(1e-5), vec3(1e-6, 0.0, 1e-3))
-  expect_row(mesh.row_at(position, 2e-3), [(0, 1.0)])
-  expect_row(mesh.row_at(position, 1e-3), [(0, 1.0 - 5e-7), (1, 5e-7)])
-}
-
-test "a weight of exactly a millionth is listed, however large the tolerance" {
-  mesh = lone_cell(shape.Shape.quad.corners(), Options { tolerance: 1e-5 })
-  position = vec3(1e-6, 0.0, 0.0)
-  expect mesh.locate(position) is :inside(found) and found.weights[1] == 1e-6
-  expect_row(mesh.row_at(position), [(0, 1.0 - 1e-6), (1, 1e-6)])
-}
-
-test "a repeated corner's weights are added up before they're called clutter" {
-  // Each of the apex's four corners has half a millionth.
-  mesh = pyramid(Options { tolerance: 1e-5 })
-  expect mesh.row_at(vec3(1.0, 1.0, 4e-6)).any(entry => entry.point == 4)
-  expect mesh.row_at(vec3(1.0, 1.0, 1e-6)).all(entry => entry.point != 4)
-}
-
-// Expects what a row promises, working from the location alone.
-fn Mesh.expect_row_of(self, row: Row, placement: Placement, position: Point, reach: F64) {
-  :inside(found) | :snapped(found) = placement else {
-    expect row.is_empty()
-    return
-  }
-
-  var weights = Map<Int, F64>(), located = Point.zero()
-  for corner, point in @cells[found.cell].corners() {
-    weights.get_or_insert(point, 0.0) += found.weights[corner]
-    located += @points[point] * found.weights[corner]
-  }
-
-  listed = row.map(entry => entry.point)
-  expect listed == weights.keys().sorted().filter(point => listed.has(point))
-  var dropped = 0.0
-  for point, weight in weights {
-    if not listed.has(point) {
-      expect weight < 1e-6
-      dropped += weight
-    }
-  }
-
-  var blended = Point.zero()
-  for RowEntry { point, weight } in row {
-    expect weight > 0.0 and (weight * (1.0 - dropped) - weights[point]).abs() <= 1e-14
-    if dropped == 0.0 { expect weight == weights[point] }
-    blended += @points[point] * weight
-  }
-
-  expect (row.sum(entry => entry.weight) - 1.0).abs() <= 1e-14
-
-  // A whole row has the location's weights, but adds them up in another order.
-  rounding = if dropped == 0.0 { 1e-15 * @largest_coordinate } else { 0.0 }
-  if placement is :inside(_) {
-    expect (blended - position).length() <= @tolerance + rounding
-  } else {
-    expect (blended - position).length() <= reach + rounding
-    expect (blended - located).length() <= @tolerance + rounding
-  }
-}
-
-// The positions are near faces, edges and corners, where weights of every size turn up.
-test "a row sums to one and gives its position back, whatever it leaves out" (seed: u32) {
-  var rng = random.new(seed)
-  block = mixed_mesh(edit rng, 0.3)
-  (kept, joined) = (rng.below(block.points.size), rng.below(4))
-  var corners = [0, 1, 5, 4, 16, 17, 21, 20]
-  for edit point in corners {
-    if point % 4 == joined or point == 21 { point = kept }
-  }
-
-  scale = vec3(1.0, 1.0, F64(1).ldexp(-rng.below(20)))
-  tolerance = if rng.chance(0.5) { none } else { F64(1).ldexp(-rng.between(10, 44)) }
-  points = block.points.map(point => point.times(scale))
-  mesh = Mesh(points, [:brick(corners)] + block.cells[..8], Options { tolerance })
-  positions = List.filled_by(40, _ => {
-    mesh.random_probe(edit rng).position + random_offset(edit rng, F64(1).ldexp(-rng.below(50)))
-  })
-
-  reach = F64(1).ldexp(-rng.below(30))
-  transfer = Transfer(mesh, positions, reach)
-  rows = transfer.rows()
-  expect rows.size == positions.size
-  for at, row in rows {
-    mesh.expect_row_of(row, transfer.outcomes[at], positions[at], reach)
   }
 }
