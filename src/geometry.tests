@@ -120,7 +120,7 @@ test "a cell whose Jacobian is singular at the center still decides" {
 }
 
 // A few iterations on a strongly warped cell leave the clearance to decide, so this fails if a cell
-// rules out a point on less than NOTES.md promises.
+// rules out a point on less than README.md promises.
 test "a point within 0.9 of the tolerance is never outside" (shape: Shape, seed: u32) {
   var rng = random.new(seed)
   corners = warped_corners(edit rng, shape, 0.6)
@@ -173,7 +173,7 @@ test "no point of any cell is nearer than its nearest, within 0.1%" (shape: Shap
   }
 }
 
-// The allowance for rounding grows with each halving, and has to stay within what NOTES.md says.
+// The allowance for rounding grows with each halving, and has to stay within what README.md says.
 test "a point 2e-13 of a cell's size beyond the tolerance is outside" (seed: u32) {
   var rng = random.new(seed)
   for thickness in [1.0, 1e-3, 1e-7] {
