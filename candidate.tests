@@ -142,14 +142,28 @@ test "no point of a thin tetrahedron is 0.1% nearer than its candidate, however 
 
 // ---- Far from warped cells ----
 
+const tilted_corner: List<Point> = [
+  Point.zero(),
+  vec3(1.0, 0.0, 0.0),
+  vec3(1.0, 1.0, 0.05),
+  vec3(0.0, 1.0, 0.0),
+]
+
 test "high above a tilted corner, the candidate is the nearest point" {
-  mesh = lone_cell([Point.zero(), vec3(1.0, 0.0, 0.0), vec3(1.0, 1.0, 0.05), vec3(0.0, 1.0, 0.0)])
+  mesh = lone_cell(tilted_corner)
   position = vec3(0.2, -0.2, 20.0)
   :outside(some(near)) = mesh.locate(position) else panic("the position is outside")
 
   expect near.distance.is_near(F64(400.04).sqrt(), 1e-9)
   expect_values(near.weights, [0.8, 0.2, 0.0, 0.0], 1e-3)
   expect mesh.placement(position, 30.0) == :snapped(near)
+}
+
+test "a cell's faces are searched with 65 iterations, and not with 64" {
+  (max_iterations, distance, margin) = each((64, 20.0019, 1e-4), (65, F64(400.04).sqrt(), 1e-12))
+  mesh = lone_cell(tilted_corner, Options { max_iterations })
+  expect mesh.locate(vec3(0.2, -0.2, 20.0)) is :outside(some(near))
+    and near.distance.is_near(distance, margin)
 }
 
 // A twist is most misleading from a height of about the face's area divided by that twist.

@@ -51,7 +51,7 @@ fn unit_cube(options: Options = Options {}) -> Mesh {
   Mesh(shape.Shape.brick.corners(), [:brick([0, 1, 2, 3, 4, 5, 6, 7])], options)
 }
 
-fn square() -> Mesh { lone_cell(strip().points[..4]) }
+fn square(options: Options = Options {}) -> Mesh { lone_cell(strip().points[..4], options) }
 
 // Two squares that are 2 wide, side by side along x. The first is `square`.
 fn strip() -> Mesh {
@@ -146,13 +146,18 @@ fn Mesh.random_probe(self, edit rng: Rng) -> Probe {
 fn expect_values(values: [F64], expected: [F64], margin: F64 = 1e-12) {
   expect values.size == expected.size
   for at, value in values {
-    expect if expected[at].is_nan() { value.is_nan() } else { value.is_near(expected[at], margin) }
+    if expected[at].is_nan() {
+      expect value.is_nan()
+    } else {
+      // An infinity isn't near anything, even itself.
+      expect value == expected[at] or value.is_near(expected[at], margin)
+    }
   }
 }
 
-fn expect_row(row: Row, expected: [(Int, F64)]) {
+fn expect_row(row: Row, expected: [(Int, F64)], margin: F64 = 1e-14) {
   expect row.map(entry => entry.point) == expected.map(((point, _)) => point)
-  for at, (_, weight) in expected { expect (row[at].weight - weight).abs() <= 1e-14 }
+  for at, (_, weight) in expected { expect (row[at].weight - weight).abs() <= margin }
 }
 
 fn Mesh.expect_found(self, probe: Probe) {
@@ -221,6 +226,23 @@ test "a point of a trapezoid has the weights that were worked out by hand" {
   })
 }
 
+test "a point of a tapered wedge has the same row, whichever way the wedge goes around" {
+  bottom = [vec3(0.0, 0.0, 0.0), vec3(4.0, 0.0, 0.0), vec3(0.0, 4.0, 0.0)]
+  top = [vec3(0.0, 0.0, 4.0), vec3(2.0, 0.0, 4.0), vec3(0.0, 2.0, 4.0)]
+  (corners, local, shares) = each(
+    ([0, 1, 2, 3, 4, 5], vec3(0.5, 0.125, 0.25), [9.0, 12.0, 3.0, 3.0, 4.0, 1.0]),
+    ([0, 2, 1, 3, 5, 4], vec3(0.125, 0.5, 0.25), [9.0, 3.0, 12.0, 3.0, 1.0, 4.0]),
+  )
+
+  (mesh, position) = (Mesh(bottom[..] + top, [:wedge(corners)]), vec3(1.75, 0.4375, 1.0))
+  :inside(found) = mesh.locate(position) else panic("the position is in the wedge")
+  expect (found.local - local).length() <= 1e-12
+  expect_values(found.weights, shares.map(share => share / 32.0))
+
+  by_point = [9.0, 12.0, 3.0, 3.0, 4.0, 1.0]
+  expect_row(mesh.row_at(position), List.filled_by(6, point => (point, by_point[point] / 32.0)))
+}
+
 test "blending reproduces a linear field, however warped the cells" (seed: u32) {
   var rng = random.new(seed)
   mesh = mixed_mesh(edit rng, 0.5)
@@ -266,4 +288,47 @@ test "options that are out of range are refused" {
   tolerance = each(0.0, -1.0, 9e-151, 1.1e50, F64.nan(), F64.infinity())
   expect unit_cube(Options { tolerance }) fails :bad_tolerance
   expect unit_cube(Options { max_iterations: 0 }) fails :bad_max_iterations
+}
+
+test "the least and the greatest tolerance are both allowed" {
+  (fine, coarse) = (square(Options { tolerance: 1e-150 }), square(Options { tolerance: 1e50 }))
+  center = Location {
+    cell: 0,
+    local: vec3(0.5, 0.5, 0.0),
+    weights: List.filled(4, 0.25),
+    distance: 0.0,
+  }
+
+  expect fine.locate(vec3(1.0, 1.0, 0.0)) == :inside(center)
+  expect coarse.locate(vec3(1.0, 1.0, 0.0)) == :inside(center)
+
+  below = Location { ..center, distance: 3.0 }
+  expect fine.locate(vec3(1.0, 1.0, 3.0)) == :outside(below)
+  expect coarse.locate(vec3(1.0, 1.0, 3.0)) == :inside(below)
+}
+
+fn refusal_of(points: [Point], corners: [Int; 4], options: Options) -> Text {
+  _ = Mesh(points, [:quad(corners)], options) catch failure { return "{failure}" }
+  panic("the mesh was accepted")
+}
+
+test "a refusal's text gives the first fault, of the corners, the tolerance and the iterations" {
+  (points, both_bad) = (square().points, Options { tolerance: 0.0, max_iterations: 0 })
+  expect refusal_of(points, [0, 1, 2, 9], both_bad) == "cell 0 names point 9, which doesn't exist"
+  expect refusal_of(points[..3] + [vec3(0.0, F64.nan(), 0.0)], [0, 1, 2, 3], both_bad)
+    == "point 3 has a coordinate that's NaN or beyond 1e+50"
+  expect refusal_of(points, [0, 1, 2, 3], both_bad)
+    == "the tolerance has to be from 1e-150 to 1e+50"
+  expect refusal_of(points, [0, 1, 2, 3], Options { max_iterations: 0 })
+    == "max_iterations has to be at least 1"
+}
+
+test "a bad position's text gives its coordinates" {
+  mesh = square()
+  _ = mesh.locate(vec3(1.0, 2e50, 3.0)) catch failure {
+    expect "{failure}" == "position (1, 2e+50, 3) has a coordinate that's NaN or beyond 1e+50"
+    return
+  }
+
+  panic("a bad position was accepted")
 }

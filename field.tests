@@ -87,6 +87,31 @@ test "a corner that isn't finite doesn't spread to the cell's other corners" {
   expect moved[..2] == [1.0, 2.0] and moved[2].is_nan() and moved[3] == 4.0
 }
 
+test "unlike a transfer, `blend` is the plain weighted sum even if a corner isn't finite" {
+  (nan, infinity) = (F64.nan(), F64.infinity())
+  (gap, position, blended, transferred) = each(
+    (nan, Point.zero(), nan, 1.0),
+    (infinity, Point.zero(), nan, 1.0),
+    (infinity, vec3(1.0, 1.0, 0.0), infinity, nan),
+  )
+
+  (mesh, values) = (square(), [1.0, 2.0, gap, 4.0])
+  :inside(found) = mesh.locate(position) else panic("the position is in the square")
+  moved = Transfer(mesh, [position], 0.0).apply(Field { site: :points, values }, -1.0)
+  expect_values([mesh.blend(found, values), moved[0]], [blended, transferred], 0.0)
+}
+
+test "a snapped position keeps a value that's among NaNs only if its row has none of them" {
+  transfer = Transfer(square(), [vec3(-3.0, -4.0, 0.0), vec3(-3.0, 1.0, 0.0)], 5.0)
+  expect transfer.counts == Counts { snapped: 2 } and transfer.greatest_snap == 5.0
+  expect_row(transfer.rows()[0], [(0, 1.0)])
+  expect_row(transfer.rows()[1], [(0, 0.5), (3, 0.5)])
+
+  nan = F64.nan()
+  moved = transfer.apply(Field { site: :points, values: [1.0, nan, nan, nan] }, -1.0)
+  expect_values(moved, [1.0, nan], 0.0)
+}
+
 test "a NaN only reaches the positions whose rows have its point, and only in its component" {
   nan = F64.nan()
   field = Field {

@@ -61,6 +61,14 @@ test "lighter clutter still goes from a row that needs some, and the rest sums t
   expect_row(loose_strip(1e-5).row_at(vec3(0.5, 1e-6, 0.0)), [(0, 0.75), (1, 0.25)])
 }
 
+// With the finer tolerance, the row could do without either of points 1 and 3, but not both.
+test "equal weights leave a row together, or stay together" {
+  (position, small) = (vec3(1.0, 1.0, 0.0) / 1_048_576.0, 1.0 / 2_097_152.0)
+  row = square(Options { tolerance: 1.2e-6 }).row_at(position)
+  expect_row(row, [(0, 1.0 - 2.0 * small), (1, small), (3, small)], 1e-12)
+  expect_row(square(Options { tolerance: 1.4e-6 }).row_at(position), [(0, 1.0)])
+}
+
 test "a snapped position's row stays by the point that it was snapped to, and within the reach" {
   expect_row(strip().row_at(vec3(1e-6, 0.0, 1.0), 2.0), [(0, 1.0 - 5e-7), (1, 5e-7)])
 

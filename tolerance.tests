@@ -23,3 +23,16 @@ test "the default tolerance suits a tiny, a huge or a distant mesh" {
   mesh = Mesh(unit.points.map(point => point * scale + vec3(offset, -offset, 0.0)), unit.cells)
   for _ in 0..300 { mesh.expect_found(mesh.random_probe(edit rng)) }
 }
+
+test "far from the origin, a thin layer needs a finer tolerance than the default" {
+  points = [0.0, 2e-6, 4e-6].flat_map(y => [vec3(5e6, y, 0.0), vec3(5e6 + 1.0, y, 0.0)])
+  cells: List<Cell> = [:quad([0, 1, 3, 2]), :quad([2, 3, 5, 4])]
+  mesh = Mesh(points, cells)
+  expect mesh.tolerance.is_near(5.000001e-6, 1e-18)
+  expect mesh.locate(points[4]) is :inside(found) and found.cell == 0
+  expect_row(mesh.row_at(points[4]), [(2, 1.0)])
+
+  finer = Mesh(points, cells, Options { tolerance: 1e-8 })
+  expect finer.locate(points[4]) is :inside(found) and found.cell == 1
+  expect_row(finer.row_at(points[4]), [(4, 1.0)])
+}
