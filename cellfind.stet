@@ -3,7 +3,8 @@
 
 pub module
 
-part candidate, field, rows, search, snap, tolerance, transfer, src/proofs/totals
+part candidate, field, rows, search, snap, source, tolerance, transfer
+part src/proofs/sources, src/proofs/totals
 
 import vectors { Axis }
 import ./src/box_tree { BoxTree, Walk }

@@ -1,4 +1,4 @@
-// Lists a transfer's weights by point, as the rows of a sparse matrix.
+// Lists a location's weights by point, as a row of a sparse matrix, and leaves out its clutter.
 
 part of cellfind
 
@@ -10,40 +10,6 @@ pub data RowEntry { point: Int, weight: F64 }
 
 // Its points are in rising order. Its weights are over zero, and sum to one unless it's empty.
 pub type Row = List<RowEntry>
-
-// Returns a row for each position, in the order given. It's empty just if the position is missed or
-// unconverged. A weight under a millionth is left out, and the others are scaled up to match, if
-// the row then still gives its position back.
-pub fn Transfer.rows(self) -> List<Row> {
-  claim never panics
-  claim terminates
-  claim result.size == @outcomes.size
-  claim every at, source in @sources {
-    if source is some(found) { identical(result[at], found.row()) } else { result[at].is_empty() }
-  }
-
-  @sources.map(source => if source is some(found) { found.row() } else { [] })
-}
-
-// Every row is what its position's outcome calls for.
-pub proof fn rows_follow_outcomes(mesh: Mesh, positions: [Point], reach: F64) {
-  claim if Transfer(mesh, positions, reach) returns transfer {
-    transfer.rows().size == positions.size and every at, row in transfer.rows() {
-      mesh.is_row_for(row, transfer.outcomes[at], positions[at], reach)
-    }
-  }
-}
-
-fn Source.row(self) -> Row {
-  proved require @can_list()
-
-  claim never panics
-  claim terminates
-  claim is_row_of(result, @cell.corners(), @weights)
-  claim if @cutoff == 0.0 { is_full_row(result, @cell.corners(), @weights) }
-
-  shortened(full_row(@cell.corners(), @weights), @cutoff)
-}
 
 // Lists every point that has any weight. One that's several corners has theirs added up.
 fn full_row(corners: [Int], weights: [F64]) -> Row {
@@ -316,6 +282,10 @@ spec fn total_of(weights: [F64], count: Int) -> F64 {
   if count <= 0 { 0.0 } else { total_of(weights, count - 1) + weights[count - 1] }
 }
 
+spec fn are_shares(weights: [F64]) -> Bool {
+  every weight in weights { 0.0 <= weight <= 1.0 }
+}
+
 spec fn make_a_whole(weights: [F64]) -> Bool {
   weights.size <= 8 and (total_of(weights, weights.size) - 1.0).abs() <= 1e-14
 }
@@ -327,27 +297,4 @@ spec fn is_scaled_from(row: [RowEntry], whole: [RowEntry], total: F64) -> Bool {
       other.point == entry.point and identical(entry.weight, other.weight / total)
     }
   }
-}
-
-spec fn Source.can_list(self) -> Bool {
-  @weights.size == @cell.corners().size
-    and are_shares(@weights)
-    and 0.0 <= @cutoff <= clutter_limit
-    and make_a_whole(@weights)
-}
-
-// The source's row is either whole, or was seen to give its position back.
-spec fn Mesh.has_safe_cutoff(
-  self,
-  source: Source?,
-  outcome: Placement,
-  position: Point,
-  reach: F64,
-) -> Bool {
-  found = source else return true
-  found.can_list()
-    and @has_location_of(outcome)
-    and (found.cutoff == 0.0
-      or ((every entry in found.row() { 0 <= entry.point < @points.size })
-        and @gives_back(found.row(), outcome, position, reach)))
 }

@@ -91,30 +91,6 @@ pub fn Transfer.new(mesh: Mesh, positions: [Point], reach: F64) -> Transfer
   }
 }
 
-fn counts_of(outcomes: [Placement]) -> Counts {
-  Counts {
-    inside: outcomes.count(outcome => outcome is :inside(_)),
-    snapped: outcomes.count(outcome => outcome is :snapped(_)),
-    missed: outcomes.count(outcome => outcome is :missed),
-    not_converged: outcomes.count(outcome => outcome is :not_converged(_)),
-  }
-}
-
-fn greatest_snap(outcomes: [Placement]) -> F64 {
-  claim result == 0.0
-    or any outcome in outcomes { outcome is :snapped(found) and found.distance == result }
-  claim every outcome in outcomes {
-    if outcome is :snapped(found) { not found.distance > result }
-  }
-
-  var greatest = 0.0
-  for outcome in outcomes {
-    if outcome is :snapped(found) and found.distance > greatest { greatest = found.distance }
-  }
-
-  greatest
-}
-
 // Returns the field's components at the first position, then at the second, and so on. A position
 // that's missed or unconverged gets `fill` in each.
 pub fn Transfer.apply(self, field: Field, fill: F64) -> List<F64> fails FieldError {
@@ -147,6 +123,67 @@ pub fn Transfer.apply(self, field: Field, fill: F64) -> List<F64> fails FieldErr
   }
 
   moved
+}
+
+// Returns a row for each position, in the order given. It's empty just if the position is missed or
+// unconverged. A weight under a millionth is left out, and the others are scaled up to match, if
+// the row then still gives its position back.
+pub fn Transfer.rows(self) -> List<Row> {
+  claim never panics
+  claim terminates
+  claim result.size == @outcomes.size
+  claim every at, source in @sources {
+    if source is some(found) { identical(result[at], found.row()) } else { result[at].is_empty() }
+  }
+
+  @sources.map(source => if source is some(found) { found.row() } else { [] })
+}
+
+fn counts_of(outcomes: [Placement]) -> Counts {
+  Counts {
+    inside: outcomes.count(outcome => outcome is :inside(_)),
+    snapped: outcomes.count(outcome => outcome is :snapped(_)),
+    missed: outcomes.count(outcome => outcome is :missed),
+    not_converged: outcomes.count(outcome => outcome is :not_converged(_)),
+  }
+}
+
+fn greatest_snap(outcomes: [Placement]) -> F64 {
+  claim result == 0.0
+    or any outcome in outcomes { outcome is :snapped(found) and found.distance == result }
+  claim every outcome in outcomes {
+    if outcome is :snapped(found) { not found.distance > result }
+  }
+
+  var greatest = 0.0
+  for outcome in outcomes {
+    if outcome is :snapped(found) and found.distance > greatest { greatest = found.distance }
+  }
+
+  greatest
+}
+
+// The transfer has the mesh's sizes, and the corners that the mesh gives each cell.
+spec fn Transfer.is_from(self, mesh: Mesh) -> Bool {
+  @point_count == mesh.points.size and @cell_count == mesh.cells.size and every source in @sources {
+    if source is some(found) { found.cell == mesh.cells[found.number] }
+  }
+}
+
+// `value` belongs at this place in what `apply` returns.
+spec fn Transfer.gives(self, value: F64, at: Int, field: Field, fill: F64) -> Bool {
+  if field.components < 1 or at < 0 or at / field.components >= @sources.size { return false }
+  source = @sources[at / field.components] else return identical(value, fill)
+  source.gives(value, field, at % field.components)
+}
+
+// Every row is what its position's outcome calls for.
+pub proof fn rows_follow_outcomes(mesh: Mesh, positions: [Point], reach: F64) {
+  claim if Transfer(mesh, positions, reach) returns transfer {
+    transfer.rows().size == positions.size and every at, row in transfer.rows() {
+      mesh.is_row_for(row, transfer.outcomes[at], positions[at], reach)
+    }
+  }
 }
 
 // A transferred component is NaN just if it's NaN or infinite at a point in the position's row.
@@ -198,184 +235,4 @@ pub proof fn corners_keep_values(
     prove identical(source.weights, found.weights)
     source.gives_its_corner(moved[at], field, at % field.components, corner)
   }
-}
-
-// What a position takes its values from. With these, a transfer doesn't need the mesh again.
-data Source {
-  number: Int,
-  cell: Cell,
-  weights: List<F64>,
-
-  // The position's row leaves out the points that weigh less than this.
-  cutoff: F64,
-}
-
-fn Mesh.source_of(self, outcome: Placement, position: Point, reach: F64) -> Source? {
-  proved require @has_location_of(outcome)
-
-  claim never panics
-  claim is_source_for(result, outcome) and @has_safe_cutoff(result, outcome, position, reach)
-  claim if result is some(found) {
-    found.fits(@points.size, @cells.size) and found.cell == @cells[found.number]
-  }
-
-  match outcome {
-    :inside(found) | :snapped(found) => Source {
-      number: found.cell,
-      cell: @cells[found.cell],
-      weights: found.weights,
-      cutoff: @cutoff_for(outcome, position, reach),
-    }
-    :missed | :not_converged(_) => none
-  }
-}
-
-fn Source.value_of(self, field: Field, component: Int) -> F64 {
-  proved require 0 <= component < field.components, @can_read(field)
-
-  claim never panics
-  claim @gives(result, field, component)
-
-  match field.site {
-    :points => @blend(field, component)
-    :cells => field.value_at(@number, component)
-  }
-}
-
-// A corner that isn't finite only counts if it's in the position's row.
-fn Source.blend(self, field: Field, component: Int) -> F64 {
-  proved require 0 <= component < field.components, field.site is :points, @can_read(field)
-
-  claim never panics
-  claim @blends_to(result, field, component)
-
-  blended = blend_in_range(field, component, @cell.corners(), @weights)
-  if not blended.is_nan() { return blended }
-
-  // A corner that's heavier than clutter is sure to be in the row, which is slow to list.
-  proof corners_add_weight(@cell.corners(), @weights, @weights.size)
-  for corner, point in @cell.corners() {
-    if @weights[corner] >= clutter_limit and not field.value_at(point, component).is_finite() {
-      return F64.nan()
-    }
-  }
-
-  // Rounding can take a repeated corner's weight just over 1, where its product could overflow.
-  row = @row()
-  weights = row.map(entry => min(entry.weight, 1.0))
-  blend_in_range(field, component, row.map(entry => entry.point), weights)
-}
-
-// The transfer has the mesh's sizes, and the corners that the mesh gives each cell.
-spec fn Transfer.is_from(self, mesh: Mesh) -> Bool {
-  @point_count == mesh.points.size and @cell_count == mesh.cells.size and every source in @sources {
-    if source is some(found) { found.cell == mesh.cells[found.number] }
-  }
-}
-
-spec fn Mesh.has_location_of(self, outcome: Placement) -> Bool {
-  if outcome is :inside(found) | :snapped(found) {
-    0 <= found.cell < @cells.size
-      and found.weights.size == @cells[found.cell].corners().size
-      and are_shares(found.weights)
-      and make_a_whole(found.weights)
-  }
-}
-
-spec fn is_source_for(source: Source?, outcome: Placement) -> Bool {
-  match outcome {
-    :inside(found) | :snapped(found) =>
-      source is some(from) and from.number == found.cell and identical(from.weights, found.weights)
-    :missed | :not_converged(_) => source is none
-  }
-}
-
-spec fn Source.fits(self, point_count: Int, cell_count: Int) -> Bool {
-  0 <= @number < cell_count
-    and (every point in @cell.corners() { 0 <= point < point_count })
-    and @weights.size == @cell.corners().size
-    and are_shares(@weights)
-}
-
-spec fn are_shares(weights: [F64]) -> Bool {
-  every weight in weights { 0.0 <= weight <= 1.0 }
-}
-
-spec fn Source.can_read(self, field: Field) -> Bool {
-  @can_list() and match field.site {
-    :points => every point in @cell.corners() { field.has(point) }
-    :cells => field.has(@number)
-  }
-}
-
-// `value` belongs at this place in what `apply` returns.
-spec fn Transfer.gives(self, value: F64, at: Int, field: Field, fill: F64) -> Bool {
-  if field.components < 1 or at < 0 or at / field.components >= @sources.size { return false }
-  source = @sources[at / field.components] else return identical(value, fill)
-  source.gives(value, field, at % field.components)
-}
-
-spec fn Source.gives(self, value: F64, field: Field, component: Int) -> Bool {
-  opaque
-
-  0 <= component < field.components and @can_read(field) and match field.site {
-    :points => @blends_to(value, field, component)
-    :cells => identical(value, field.values[@number * field.components + component])
-  }
-}
-
-// The value is blended from all of the cell's corners if they're finite, and else by the row.
-spec fn Source.blends_to(self, value: F64, field: Field, component: Int) -> Bool {
-  require 0 <= component < field.components, field.site is :points, @can_read(field)
-
-  at_corners = field.column(component, @cell.corners())
-  if every corner in at_corners { corner.is_finite() } {
-    return is_blend(value, @weights, at_corners)
-  }
-
-  points = @row().map(entry => entry.point)
-  is_blend(value, @row().map(entry => min(entry.weight, 1.0)), field.column(component, points))
-}
-
-// No product of a weight and a finite value overflows, so no blend of those is NaN.
-proof fn Mesh.weights_are_shares(self, location: Location, position: Point) {
-  require @describes(location, position)
-
-  claim are_shares(location.weights)
-    and make_a_whole(location.weights)
-    and location.weights.size == @cells[location.cell].corners().size
-
-  shape.no_weight_is_over_one(shape_of(@cells[location.cell]), location.local)
-  prove make_a_whole(location.weights) by {
-    cases shape_of(@cells[location.cell])
-    unfold total_of(location.weights, location.weights.size) 9
-  }
-}
-
-proof fn Source.nan_follows_row(self, value: F64, field: Field, component: Int) {
-  require field.site is :points, @gives(value, field, component)
-
-  claim @can_list() and value.is_nan() == field.has_gap_in(@row(), component)
-
-  spec in_row = field.column(component, @row().map(entry => entry.point))
-  prove field.has_gap_in(@row(), component) == any other in in_row { not other.is_finite() }
-}
-
-proof fn Source.gives_its_corner(self, value: F64, field: Field, component: Int, corner: Int) {
-  require field.site is :points, @gives(value, field, component)
-  require 0 <= corner < @weights.size, shape.is_all_on(corner, @weights)
-
-  spec point = @cell.corners()[corner]
-  spec own = field.values[point * field.components + component]
-
-  claim value == own or not own.is_finite()
-
-  at_corners = field.column(component, @cell.corners())
-  if every other in at_corners { other.is_finite() } {
-    interpolation.one_weight_picks(corner, @weights, at_corners, at_corners.size)
-    return
-  }
-
-  others_weigh_nothing(corner, @cell.corners(), @weights, @weights.size)
-  prove every entry in @row() { entry.point == point }
 }

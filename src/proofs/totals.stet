@@ -164,26 +164,3 @@ proof fn stays_positive(weight: F64, total: F64) {
   // Division keeps things in order, and two thirds of the least float rounds back up to it.
   prove weight / 1.5 >= 5e-324 / 1.5
 }
-
-// A point has at least the weight of each of its corners.
-proof fn corners_add_weight(corners: [Int], weights: [F64], count: Int) {
-  require are_shares(weights), 0 <= count <= corners.size, corners.size == weights.size
-
-  claim every point: Int { weight_of(point, corners, weights, count) >= 0.0 }
-  claim every at in 0..count {
-    weight_of(corners[at], corners, weights, count) >= weights[at]
-  }
-
-  if count > 0 { corners_add_weight(corners, weights, count - 1) }
-}
-
-proof fn others_weigh_nothing(corner: Int, corners: [Int], weights: [F64], count: Int) {
-  require 0 <= corner < corners.size, 0 <= count <= corners.size, corners.size == weights.size
-  require shape.is_all_on(corner, weights)
-
-  claim every point: Int {
-    point == corners[corner] or weight_of(point, corners, weights, count) == 0.0
-  }
-
-  if count > 0 { others_weigh_nothing(corner, corners, weights, count - 1) }
-}

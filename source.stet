@@ -1,0 +1,156 @@
+// What a transfer keeps of each position that it placed, and the row and values that come from it.
+
+part of cellfind
+
+// What a position takes its values from. With these, a transfer doesn't need the mesh again.
+data Source {
+  number: Int,
+  cell: Cell,
+  weights: List<F64>,
+
+  // The position's row leaves out the points that weigh less than this.
+  cutoff: F64,
+}
+
+fn Mesh.source_of(self, outcome: Placement, position: Point, reach: F64) -> Source? {
+  proved require @has_location_of(outcome)
+
+  claim never panics
+  claim is_source_for(result, outcome) and @has_safe_cutoff(result, outcome, position, reach)
+  claim if result is some(found) {
+    found.fits(@points.size, @cells.size) and found.cell == @cells[found.number]
+  }
+
+  match outcome {
+    :inside(found) | :snapped(found) => Source {
+      number: found.cell,
+      cell: @cells[found.cell],
+      weights: found.weights,
+      cutoff: @cutoff_for(outcome, position, reach),
+    }
+    :missed | :not_converged(_) => none
+  }
+}
+
+fn Source.row(self) -> Row {
+  proved require @can_list()
+
+  claim never panics
+  claim terminates
+  claim is_row_of(result, @cell.corners(), @weights)
+  claim if @cutoff == 0.0 { is_full_row(result, @cell.corners(), @weights) }
+
+  shortened(full_row(@cell.corners(), @weights), @cutoff)
+}
+
+fn Source.value_of(self, field: Field, component: Int) -> F64 {
+  proved require 0 <= component < field.components, @can_read(field)
+
+  claim never panics
+  claim @gives(result, field, component)
+
+  match field.site {
+    :points => @blend(field, component)
+    :cells => field.value_at(@number, component)
+  }
+}
+
+// A corner that isn't finite only counts if it's in the position's row.
+fn Source.blend(self, field: Field, component: Int) -> F64 {
+  proved require 0 <= component < field.components, field.site is :points, @can_read(field)
+
+  claim never panics
+  claim @blends_to(result, field, component)
+
+  blended = blend_in_range(field, component, @cell.corners(), @weights)
+  if not blended.is_nan() { return blended }
+
+  // A corner that's heavier than clutter is sure to be in the row, which is slow to list.
+  proof corners_add_weight(@cell.corners(), @weights, @weights.size)
+  for corner, point in @cell.corners() {
+    if @weights[corner] >= clutter_limit and not field.value_at(point, component).is_finite() {
+      return F64.nan()
+    }
+  }
+
+  // Rounding can take a repeated corner's weight just over 1, where its product could overflow.
+  row = @row()
+  weights = row.map(entry => min(entry.weight, 1.0))
+  blend_in_range(field, component, row.map(entry => entry.point), weights)
+}
+
+spec fn Mesh.has_location_of(self, outcome: Placement) -> Bool {
+  if outcome is :inside(found) | :snapped(found) {
+    0 <= found.cell < @cells.size
+      and found.weights.size == @cells[found.cell].corners().size
+      and are_shares(found.weights)
+      and make_a_whole(found.weights)
+  }
+}
+
+spec fn is_source_for(source: Source?, outcome: Placement) -> Bool {
+  match outcome {
+    :inside(found) | :snapped(found) =>
+      source is some(from) and from.number == found.cell and identical(from.weights, found.weights)
+    :missed | :not_converged(_) => source is none
+  }
+}
+
+// The source's row is either whole, or was seen to give its position back.
+spec fn Mesh.has_safe_cutoff(
+  self,
+  source: Source?,
+  outcome: Placement,
+  position: Point,
+  reach: F64,
+) -> Bool {
+  found = source else return true
+  found.can_list()
+    and @has_location_of(outcome)
+    and (found.cutoff == 0.0
+      or ((every entry in found.row() { 0 <= entry.point < @points.size })
+        and @gives_back(found.row(), outcome, position, reach)))
+}
+
+spec fn Source.can_list(self) -> Bool {
+  @weights.size == @cell.corners().size
+    and are_shares(@weights)
+    and 0.0 <= @cutoff <= clutter_limit
+    and make_a_whole(@weights)
+}
+
+spec fn Source.fits(self, point_count: Int, cell_count: Int) -> Bool {
+  0 <= @number < cell_count
+    and (every point in @cell.corners() { 0 <= point < point_count })
+    and @weights.size == @cell.corners().size
+    and are_shares(@weights)
+}
+
+spec fn Source.can_read(self, field: Field) -> Bool {
+  @can_list() and match field.site {
+    :points => every point in @cell.corners() { field.has(point) }
+    :cells => field.has(@number)
+  }
+}
+
+spec fn Source.gives(self, value: F64, field: Field, component: Int) -> Bool {
+  opaque
+
+  0 <= component < field.components and @can_read(field) and match field.site {
+    :points => @blends_to(value, field, component)
+    :cells => identical(value, field.values[@number * field.components + component])
+  }
+}
+
+// The value is blended from all of the cell's corners if they're finite, and else by the row.
+spec fn Source.blends_to(self, value: F64, field: Field, component: Int) -> Bool {
+  require 0 <= component < field.components, field.site is :points, @can_read(field)
+
+  at_corners = field.column(component, @cell.corners())
+  if every corner in at_corners { corner.is_finite() } {
+    return is_blend(value, @weights, at_corners)
+  }
+
+  points = @row().map(entry => entry.point)
+  is_blend(value, @row().map(entry => min(entry.weight, 1.0)), field.column(component, points))
+}
