@@ -13,7 +13,7 @@ pub type Row = List<RowEntry>
 
 // Lists every point that has any weight. One that's several corners has theirs added up.
 fn full_row(corners: [Int], weights: [F64]) -> Row {
-  proved require corners.size == weights.size, are_shares(weights), make_a_whole(weights)
+  proved require are_weights_for(corners, weights)
 
   claim never panics
   claim terminates
@@ -282,12 +282,17 @@ spec fn total_of(weights: [F64], count: Int) -> F64 {
   if count <= 0 { 0.0 } else { total_of(weights, count - 1) + weights[count - 1] }
 }
 
-spec fn are_shares(weights: [F64]) -> Bool {
-  every weight in weights { 0.0 <= weight <= 1.0 }
+// The weights suit a cell with these corners. Each corner has a share, and they sum to one.
+spec fn are_weights_for(corners: [Int], weights: [F64]) -> Bool {
+  corners.size == weights.size
+    and weights.size <= 8
+    and are_shares(weights)
+    and (total_of(weights, weights.size) - 1.0).abs() <= 1e-14
 }
 
-spec fn make_a_whole(weights: [F64]) -> Bool {
-  weights.size <= 8 and (total_of(weights, weights.size) - 1.0).abs() <= 1e-14
+// No product of such a weight and a finite value overflows, so no blend of those is NaN.
+spec fn are_shares(weights: [F64]) -> Bool {
+  every weight in weights { 0.0 <= weight <= 1.0 }
 }
 
 // Each of the row's weights is that of the same point in `whole`, divided by `total`.

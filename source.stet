@@ -3,14 +3,19 @@
 part of cellfind
 
 // What a position takes its values from. With these, a transfer doesn't need the mesh again.
-data Source {
-  number: Int,
-  cell: Cell,
+type Source {
+  // These two are the same as in the position's location.
+  cell: Int,
   weights: List<F64>,
+
+  // The cell's entry in the mesh's list, which has the numbers of its corner points.
+  connectivity: Cell,
 
   // The position's row leaves out the points that weigh less than this.
   cutoff: F64,
 }
+  claim are_weights_for(@connectivity.corners(), @weights)
+  claim 0.0 <= @cutoff <= clutter_limit
 
 fn Mesh.source_of(self, outcome: Placement, position: Point, reach: F64) -> Source? {
   proved require @has_location_of(outcome)
@@ -18,29 +23,27 @@ fn Mesh.source_of(self, outcome: Placement, position: Point, reach: F64) -> Sour
   claim never panics
   claim is_source_for(result, outcome) and @has_safe_cutoff(result, outcome, position, reach)
   claim if result is some(found) {
-    found.fits(@points.size, @cells.size) and found.cell == @cells[found.number]
+    found.fits(@points.size, @cells.size) and found.connectivity == @cells[found.cell]
   }
 
-  match outcome {
-    :inside(found) | :snapped(found) => Source {
-      number: found.cell,
-      cell: @cells[found.cell],
-      weights: found.weights,
-      cutoff: @cutoff_for(outcome, position, reach),
-    }
-    :missed | :not_converged(_) => none
+  :inside(found) | :snapped(found) = outcome else return none
+  Source {
+    cell: found.cell,
+    weights: found.weights,
+    connectivity: @cells[found.cell],
+    cutoff: @cutoff_for(outcome, position, reach),
   }
 }
 
-fn Source.row(self) -> Row {
-  proved require @can_list()
+fn Source.corners(self) -> [Int] { @connectivity.corners() }
 
+fn Source.row(self) -> Row {
   claim never panics
   claim terminates
-  claim is_row_of(result, @cell.corners(), @weights)
-  claim if @cutoff == 0.0 { is_full_row(result, @cell.corners(), @weights) }
+  claim is_row_of(result, @corners(), @weights)
+  claim if @cutoff == 0.0 { is_full_row(result, @corners(), @weights) }
 
-  shortened(full_row(@cell.corners(), @weights), @cutoff)
+  shortened(full_row(@corners(), @weights), @cutoff)
 }
 
 fn Source.value_of(self, field: Field, component: Int) -> F64 {
@@ -51,7 +54,7 @@ fn Source.value_of(self, field: Field, component: Int) -> F64 {
 
   match field.site {
     :points => @blend(field, component)
-    :cells => field.value_at(@number, component)
+    :cells => field.value_at(@cell, component)
   }
 }
 
@@ -62,12 +65,12 @@ fn Source.blend(self, field: Field, component: Int) -> F64 {
   claim never panics
   claim @blends_to(result, field, component)
 
-  blended = blend_in_range(field, component, @cell.corners(), @weights)
+  blended = blend_in_range(field, component, @corners(), @weights)
   if not blended.is_nan() { return blended }
 
   // A corner that's heavier than clutter is sure to be in the row, which is slow to list.
-  proof corners_add_weight(@cell.corners(), @weights, @weights.size)
-  for corner, point in @cell.corners() {
+  proof corners_add_weight(@corners(), @weights, @weights.size)
+  for corner, point in @corners() {
     if @weights[corner] >= clutter_limit and not field.value_at(point, component).is_finite() {
       return F64.nan()
     }
@@ -81,17 +84,14 @@ fn Source.blend(self, field: Field, component: Int) -> F64 {
 
 spec fn Mesh.has_location_of(self, outcome: Placement) -> Bool {
   if outcome is :inside(found) | :snapped(found) {
-    0 <= found.cell < @cells.size
-      and found.weights.size == @cells[found.cell].corners().size
-      and are_shares(found.weights)
-      and make_a_whole(found.weights)
+    0 <= found.cell < @cells.size and are_weights_for(@cells[found.cell].corners(), found.weights)
   }
 }
 
 spec fn is_source_for(source: Source?, outcome: Placement) -> Bool {
   match outcome {
     :inside(found) | :snapped(found) =>
-      source is some(from) and from.number == found.cell and identical(from.weights, found.weights)
+      source is some(from) and from.cell == found.cell and identical(from.weights, found.weights)
     :missed | :not_converged(_) => source is none
   }
 }
@@ -105,31 +105,20 @@ spec fn Mesh.has_safe_cutoff(
   reach: F64,
 ) -> Bool {
   found = source else return true
-  found.can_list()
-    and @has_location_of(outcome)
+  @has_location_of(outcome)
     and (found.cutoff == 0.0
       or ((every entry in found.row() { 0 <= entry.point < @points.size })
         and @gives_back(found.row(), outcome, position, reach)))
 }
 
-spec fn Source.can_list(self) -> Bool {
-  @weights.size == @cell.corners().size
-    and are_shares(@weights)
-    and 0.0 <= @cutoff <= clutter_limit
-    and make_a_whole(@weights)
-}
-
 spec fn Source.fits(self, point_count: Int, cell_count: Int) -> Bool {
-  0 <= @number < cell_count
-    and (every point in @cell.corners() { 0 <= point < point_count })
-    and @weights.size == @cell.corners().size
-    and are_shares(@weights)
+  0 <= @cell < cell_count and every point in @corners() { 0 <= point < point_count }
 }
 
 spec fn Source.can_read(self, field: Field) -> Bool {
-  @can_list() and match field.site {
-    :points => every point in @cell.corners() { field.has(point) }
-    :cells => field.has(@number)
+  match field.site {
+    :points => every point in @corners() { field.has(point) }
+    :cells => field.has(@cell)
   }
 }
 
@@ -138,7 +127,7 @@ spec fn Source.gives(self, value: F64, field: Field, component: Int) -> Bool {
 
   0 <= component < field.components and @can_read(field) and match field.site {
     :points => @blends_to(value, field, component)
-    :cells => identical(value, field.values[@number * field.components + component])
+    :cells => identical(value, field.values[@cell * field.components + component])
   }
 }
 
@@ -146,7 +135,7 @@ spec fn Source.gives(self, value: F64, field: Field, component: Int) -> Bool {
 spec fn Source.blends_to(self, value: F64, field: Field, component: Int) -> Bool {
   require 0 <= component < field.components, field.site is :points, @can_read(field)
 
-  at_corners = field.column(component, @cell.corners())
+  at_corners = field.column(component, @corners())
   if every corner in at_corners { corner.is_finite() } {
     return is_blend(value, @weights, at_corners)
   }

@@ -41,7 +41,7 @@ pub type Transfer {
   claim @sources.size == @outcomes.size
   claim every at, source in @sources { is_source_for(source, @outcomes[at]) }
   claim every source in @sources {
-    if source is some(found) { found.fits(@point_count, @cell_count) and found.can_list() }
+    if source is some(found) { found.fits(@point_count, @cell_count) }
   }
 
 // Places each position in the mesh, and snaps to it those that are outside by up to `reach`.
@@ -75,7 +75,7 @@ pub fn Transfer.new(mesh: Mesh, positions: [Point], reach: F64) -> Transfer
   prove every at, outcome in outcomes {
     mesh.has_location_of(outcome) and if outcome is :snapped(found) { found.distance <= reach }
   } by {
-    if outcome is :inside(found) | :snapped(found) { mesh.weights_are_shares(found, positions[at]) }
+    if outcome is :inside(found) | :snapped(found) { mesh.weights_suit_cell(found, positions[at]) }
   }
 
   Transfer {
@@ -166,7 +166,7 @@ fn greatest_snap(outcomes: [Placement]) -> F64 {
 // The transfer has the mesh's sizes, and the corners that the mesh gives each cell.
 spec fn Transfer.is_from(self, mesh: Mesh) -> Bool {
   @point_count == mesh.points.size and @cell_count == mesh.cells.size and every source in @sources {
-    if source is some(found) { found.cell == mesh.cells[found.number] }
+    if source is some(found) { found.connectivity == mesh.cells[found.cell] }
   }
 }
 

@@ -2,16 +2,13 @@
 
 part of cellfind
 
-// No product of a weight and a finite value overflows, so no blend of those is NaN.
-proof fn Mesh.weights_are_shares(self, location: Location, position: Point) {
+proof fn Mesh.weights_suit_cell(self, location: Location, position: Point) {
   require @describes(location, position)
 
-  claim are_shares(location.weights)
-    and make_a_whole(location.weights)
-    and location.weights.size == @cells[location.cell].corners().size
+  claim are_weights_for(@cells[location.cell].corners(), location.weights)
 
   shape.no_weight_is_over_one(shape_of(@cells[location.cell]), location.local)
-  prove make_a_whole(location.weights) by {
+  prove (total_of(location.weights, location.weights.size) - 1.0).abs() <= 1e-14 by {
     cases shape_of(@cells[location.cell])
     unfold total_of(location.weights, location.weights.size) 9
   }
@@ -20,7 +17,7 @@ proof fn Mesh.weights_are_shares(self, location: Location, position: Point) {
 proof fn Source.nan_follows_row(self, value: F64, field: Field, component: Int) {
   require field.site is :points, @gives(value, field, component)
 
-  claim @can_list() and value.is_nan() == field.has_gap_in(@row(), component)
+  claim value.is_nan() == field.has_gap_in(@row(), component)
 
   spec in_row = field.column(component, @row().map(entry => entry.point))
   prove field.has_gap_in(@row(), component) == any other in in_row { not other.is_finite() }
@@ -30,18 +27,18 @@ proof fn Source.gives_its_corner(self, value: F64, field: Field, component: Int,
   require field.site is :points, @gives(value, field, component)
   require 0 <= corner < @weights.size, shape.is_all_on(corner, @weights)
 
-  spec point = @cell.corners()[corner]
+  spec point = @corners()[corner]
   spec own = field.values[point * field.components + component]
 
   claim value == own or not own.is_finite()
 
-  at_corners = field.column(component, @cell.corners())
+  at_corners = field.column(component, @corners())
   if every other in at_corners { other.is_finite() } {
     interpolation.one_weight_picks(corner, @weights, at_corners, at_corners.size)
     return
   }
 
-  others_weigh_nothing(corner, @cell.corners(), @weights, @weights.size)
+  others_weigh_nothing(corner, @corners(), @weights, @weights.size)
   prove every entry in @row() { entry.point == point }
 }
 
