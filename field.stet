@@ -33,32 +33,32 @@ fn Field.value_at(self, number: Int, component: Int) -> F64 {
   @values[number * @components + component]
 }
 
-// The weights only sum to one within rounding, which can take a blend beyond all its corners.
-fn blend_in_range(field: Field, component: Int, corners: [Int], weights: [F64]) -> F64 {
-  proved require 0 <= component < field.components, every point in corners { field.has(point) }
-  proved require 1 <= corners.size == weights.size, are_shares(weights)
+// Blends one component of the field at the points, or returns none if it isn't finite at them all.
+// The weights only sum to one within rounding, so the blend has to be kept in its values' range.
+fn Field.blend(self, component: Int, points: [Int], weights: [F64]) -> F64? {
+  proved require 0 <= component < @components, every point in points { @has(point) }
+  proved require 1 <= points.size == weights.size, are_shares(weights)
 
-  spec at_corners = field.column(component, corners)
+  spec column = @column(component, points)
 
   claim never panics
-  claim is_blend(result, weights, at_corners)
+  claim (result is none) == any value in column { not value.is_finite() }
+  claim if result is some(blended) { is_blend(blended, weights, column) }
 
   var total = 0.0, least = F64.infinity(), greatest = -F64.infinity()
-  for corner, point in corners {
-    invariant not total.is_nan() and identical(total, weighted_sum(weights, at_corners, corner))
-    invariant every earlier in at_corners[..corner] {
-      earlier.is_finite() and least <= earlier <= greatest
-    }
+  for at, point in points {
+    invariant not total.is_nan() and identical(total, weighted_sum(weights, column, at))
+    invariant every earlier in column[..at] { earlier.is_finite() and least <= earlier <= greatest }
 
-    invariant if corner == 0 {
+    invariant if at == 0 {
       least == F64.infinity() and greatest == -F64.infinity()
     } else {
-      (any other in at_corners { other == least }) and any other in at_corners { other == greatest }
+      (any other in column { other == least }) and any other in column { other == greatest }
     }
 
-    value = field.value_at(point, component)
-    if not value.is_finite() { return F64.nan() }
-    total += weights[corner] * value
+    value = @value_at(point, component)
+    if not value.is_finite() { return none }
+    total += weights[at] * value
     if value < least { least = value }
     if value > greatest { greatest = value }
   }
@@ -77,22 +77,23 @@ spec fn Field.column(self, component: Int, points: [Int]) -> [F64] {
   points.map(point => @values[point * @components + component])
 }
 
+// The component is NaN or infinite at one of the row's points.
 spec fn Field.has_gap_in(self, row: [RowEntry], component: Int) -> Bool {
   any entry in row {
     @values.get(entry.point * @components + component) is some(value) and not value.is_finite()
   }
 }
 
-spec fn is_blend(value: F64, weights: [F64], at_corners: [F64]) -> Bool {
-  require weights.size == at_corners.size
+spec fn is_blend(value: F64, weights: [F64], column: [F64]) -> Bool {
+  require weights.size == column.size
 
-  if any corner in at_corners { not corner.is_finite() } { return value.is_nan() }
-  sum = weighted_sum(weights, at_corners, at_corners.size)
+  if any given in column { not given.is_finite() } { return value.is_nan() }
+  sum = weighted_sum(weights, column, column.size)
 
-  // It's never beyond the corners' values, and only differs from the sum by being nearer to them.
-  (any corner in at_corners { corner <= value })
-    and (any corner in at_corners { corner >= value })
+  // It's never beyond the given values, and only differs from the sum by being nearer to them.
+  (any given in column { given <= value })
+    and (any given in column { given >= value })
     and (value == sum
-      or (value < sum and every corner in at_corners { corner <= value })
-      or (value > sum and every corner in at_corners { corner >= value }))
+      or (value < sum and every given in column { given <= value })
+      or (value > sum and every given in column { given >= value }))
 }

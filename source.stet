@@ -58,28 +58,36 @@ fn Source.value_of(self, field: Field, component: Int) -> F64 {
   }
 }
 
-// A corner that isn't finite only counts if it's in the position's row.
+// Blends all of the cell's corners if they're finite. One that isn't only counts if it's in the
+// position's row, and then the value is NaN.
 fn Source.blend(self, field: Field, component: Int) -> F64 {
   proved require 0 <= component < field.components, field.site is :points, @can_read(field)
 
   claim never panics
   claim @blends_to(result, field, component)
 
-  blended = blend_in_range(field, component, @corners(), @weights)
-  if not blended.is_nan() { return blended }
+  field.blend(component, @corners(), @weights) else @blend_row(field, component) else F64.nan()
+}
+
+// Blends just the points of the position's row, or returns none if one of those isn't finite.
+fn Source.blend_row(self, field: Field, component: Int) -> F64? {
+  proved require 0 <= component < field.components, field.site is :points, @can_read(field)
+
+  claim never panics
+  claim @row_blends_to(result else F64.nan(), field, component)
 
   // A corner that's heavier than clutter is sure to be in the row, which is slow to list.
   proof corners_add_weight(@corners(), @weights, @weights.size)
   for corner, point in @corners() {
     if @weights[corner] >= clutter_limit and not field.value_at(point, component).is_finite() {
-      return F64.nan()
+      return none
     }
   }
 
   // Rounding can take a repeated corner's weight just over 1, where its product could overflow.
   row = @row()
   weights = row.map(entry => min(entry.weight, 1.0))
-  blend_in_range(field, component, row.map(entry => entry.point), weights)
+  field.blend(component, row.map(entry => entry.point), weights)
 }
 
 spec fn Mesh.has_location_of(self, outcome: Placement) -> Bool {
@@ -137,8 +145,14 @@ spec fn Source.blends_to(self, value: F64, field: Field, component: Int) -> Bool
 
   at_corners = field.column(component, @corners())
   if every corner in at_corners { corner.is_finite() } {
-    return is_blend(value, @weights, at_corners)
+    is_blend(value, @weights, at_corners)
+  } else {
+    @row_blends_to(value, field, component)
   }
+}
+
+spec fn Source.row_blends_to(self, value: F64, field: Field, component: Int) -> Bool {
+  require 0 <= component < field.components, field.site is :points, @can_read(field)
 
   points = @row().map(entry => entry.point)
   is_blend(value, @row().map(entry => min(entry.weight, 1.0)), field.column(component, points))
