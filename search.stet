@@ -74,10 +74,14 @@ fn Mesh.geometry(self, cell: Int) -> Geometry {
   Geometry.of(@cells[cell], @points)
 }
 
-// The search for a cell's candidate takes another path, and can reach a position that the first
-// search left undecided. The cell then accepts it.
+// Decides whether a cell holds the position. This adds two rules to a search at the tolerance. A
+// cell that's left undecided gets a second try, and a position at a corner is located at that
+// corner.
 fn Mesh.verdict(self, cell: Int, position: Point) -> Verdict {
-  claim if result is :outside { 0 <= cell < @cells.size and @is_clear_of(cell, position) }
+  claim if result is :outside {
+    0 <= cell < @cells.size and @is_clear_by(cell, position, @tolerance)
+  }
+
   claim if result is :not_converged and is_in_range(position) {
     @nearest_in(cell, position, F64.infinity()).distance > @tolerance
   }
@@ -93,12 +97,11 @@ fn Mesh.verdict(self, cell: Int, position: Point) -> Verdict {
     }
   }
 
-  prove if 0 <= cell < @cells.size { identical(@geometry(cell).used_corners(), @corners_of(cell)) }
-  geometry = @geometry(cell)
-  local = match geometry.verdict(position, @tolerance, @max_iterations) {
+  local = match @search_once(cell, position, @tolerance) {
     :accepts(found) => found
     :outside => return :outside
     :not_converged => {
+      // The search for a candidate takes another path, and may reach the position after all.
       candidate = @nearest_in(cell, position, F64.infinity())
       proof @distance_is_a_number(candidate, position)
       if not candidate.distance <= @tolerance { return :not_converged }
@@ -107,11 +110,23 @@ fn Mesh.verdict(self, cell: Int, position: Point) -> Verdict {
   }
 
   // A search may reach a corner by other local coordinates, as it does at a dent.
+  geometry = @geometry(cell)
+  prove identical(geometry.used_corners(), @corners_of(cell))
   prove every corner in geometry.used_corners() { corner.is_finite() } by {
     prove is_in_range(corner)
   }
 
   :accepts(geometry.corner_at(position) else local)
+}
+
+// Searches a cell for any point that's within `distance` of the position.
+fn Mesh.search_once(self, cell: Int, position: Point, distance: F64) -> Verdict {
+  require 0 <= cell < @cells.size
+
+  claim if result is :outside { @is_clear_by(cell, position, distance) }
+
+  prove identical(@geometry(cell).used_corners(), @corners_of(cell))
+  @geometry(cell).verdict(position, distance, @max_iterations)
 }
 
 fn Mesh.location(self, cell: Int, local: Point, position: Point) -> Location {
@@ -155,41 +170,46 @@ spec fn Mesh.is_right(self, outcome: Outcome, position: Point) -> Bool {
 spec fn Mesh.is_true_to_cells(self, outcome: Outcome, position: Point) -> Bool {
   match outcome {
     :inside(found) => @are_clear_or_unconverged(position, found.cell)
-    :outside(_) => every cell in 0..@cells.size { @is_clear_of(cell, position) }
+    :outside(_) => @are_all_clear(position, @tolerance)
     :not_converged(_) => true
   }
 }
 
-// Every point of the cell is over 0.9 of the tolerance from the position.
-spec fn Mesh.is_clear_of(self, cell: Int, position: Point) -> Bool {
+spec fn Mesh.are_all_clear(self, position: Point, distance: F64) -> Bool {
+  every cell in 0..@cells.size { @is_clear_by(cell, position, distance) }
+}
+
+// Every point of the cell is over 0.9 of `distance` from the position.
+spec fn Mesh.is_clear_by(self, cell: Int, position: Point, distance: F64) -> Bool {
   opaque
 
   require 0 <= cell < @cells.size
 
-  is_clear(shape_of(@cells[cell]), @corners_of(cell), position, @tolerance)
+  is_clear(shape_of(@cells[cell]), @corners_of(cell), position, distance)
 }
 
 spec fn Mesh.is_true_scan(self, scan: Scan, position: Point, limit: Int) -> Bool {
   match scan {
     :accepted(cell, _) => @are_clear_or_unconverged(position, cell)
     :undecided(cells) => every cell in 0..min(limit, @cells.size) {
-      @is_clear_of(cell, position) or cells.has(cell)
+      @is_clear_by(cell, position, @tolerance) or cells.has(cell)
     }
   }
 }
 
 spec fn Mesh.are_clear_or_unconverged(self, position: Point, limit: Int) -> Bool {
   every cell in 0..min(limit, @cells.size) {
-    @is_clear_of(cell, position) or @fails_to_converge(cell, position)
+    @is_clear_by(cell, position, @tolerance) or @fails_to_converge(cell, position)
   }
 }
 
 proof fn Mesh.boxes_hold_cells(self, position: Point) {
   claim every cell in 0..@cells.size {
-    @tree.has(cell, position) or @is_clear_of(cell, position)
+    @tree.has(cell, position) or @is_clear_by(cell, position, @tolerance)
   } by {
     prove identical(@geometry(cell).used_corners(), @corners_of(cell))
-    prove @geometry(cell).bounds(@tolerance).has(position) or @is_clear_of(cell, position)
+    prove @geometry(cell).bounds(@tolerance).has(position)
+      or @is_clear_by(cell, position, @tolerance)
   }
 }
 

@@ -1,4 +1,8 @@
 // How a mesh decides whether an outside position is within a transfer's reach.
+//
+// Cells are asked here by `search_once`, without the two rules that `verdict` adds. An outside
+// position is never at a corner. And a second try would only look for a cell's candidate, which
+// `snap` does once for the whole mesh, unless every cell is ruled out.
 
 part of cellfind
 
@@ -49,7 +53,7 @@ fn Mesh.place(self, position: Point, reach: F64, hint: Int?) -> Placement {
 fn Mesh.snap(self, position: Point, reach: F64) -> Placement {
   claim never panics
   claim @fits_outside(result, @nearest(position), reach)
-  claim if result is :missed and every cell in 0..@cells.size { @is_clear_of(cell, position) } {
+  claim if result is :missed and @are_all_clear(position, @tolerance) {
     @is_out_of_reach(position, reach)
   }
 
@@ -83,7 +87,7 @@ fn Mesh.is_far_from(self, position: Point, distance: F64) -> Bool {
     invariant if distance > 0.0 { @has_yet_to_try(walk, position, distance) }
     decreases walk.work_left()
 
-    if @verdict_within(cell, position, distance) is not :outside { return false }
+    if @search_once(cell, position, distance) is not :outside { return false }
   }
 
   true
@@ -115,7 +119,7 @@ fn Mesh.snap_or_rule_out(self, position: Point, reach: F64) -> Placement? {
 
     decreases walk.work_left()
 
-    match @verdict_within(cell, position, reach) {
+    match @search_once(cell, position, reach) {
       :accepts(local) => within.push(@location(cell, local, position))
       :not_converged => is_decided = false
       :outside => {}
@@ -124,15 +128,6 @@ fn Mesh.snap_or_rule_out(self, position: Point, reach: F64) -> Placement? {
 
   if @nearest_of(within) is some(found) { return :snapped(found) }
   if is_decided { :missed } else { none }
-}
-
-fn Mesh.verdict_within(self, cell: Int, position: Point, distance: F64) -> Verdict {
-  proved require 0 <= cell < @cells.size
-
-  claim if result is :outside { @is_clear_by(cell, position, distance) }
-
-  prove identical(@geometry(cell).used_corners(), @corners_of(cell))
-  @geometry(cell).verdict(position, distance, @max_iterations)
 }
 
 // What a transfer promises of each outcome, beside what `locate` says of the same position.
@@ -170,18 +165,6 @@ spec fn Mesh.is_out_of_reach(self, position: Point, reach: F64) -> Bool {
   if reach <= 1e23 and @tolerance <= interpolation.max_size { @are_all_clear(position, reach) }
 }
 
-spec fn Mesh.are_all_clear(self, position: Point, distance: F64) -> Bool {
-  every cell in 0..@cells.size { @is_clear_by(cell, position, distance) }
-}
-
-spec fn Mesh.is_clear_by(self, cell: Int, position: Point, distance: F64) -> Bool {
-  opaque
-
-  require 0 <= cell < @cells.size
-
-  is_clear(shape_of(@cells[cell]), @corners_of(cell), position, distance)
-}
-
 // The walk will still come to every cell that isn't clear of the position.
 spec fn Mesh.has_yet_to_try(self, walk: Walk, position: Point, distance: F64) -> Bool {
   walk.keeps_within(distance) and every cell in 0..@cells.size {
@@ -207,7 +190,7 @@ proof fn Mesh.nearer_is_clear(self, position: Point, reach: F64) {
     @is_out_of_reach(position, reach)
   }
 
-  claim if reach <= @tolerance and every cell in 0..@cells.size { @is_clear_of(cell, position) } {
+  claim if reach <= @tolerance and @are_all_clear(position, @tolerance) {
     @is_out_of_reach(position, reach)
   }
 
@@ -221,9 +204,10 @@ proof fn Mesh.nearer_is_clear(self, position: Point, reach: F64) {
   prove reach <= wide <= interpolation.max_size
   prove every cell in 0..@cells.size {
     (if @is_clear_by(cell, position, wide) { @is_clear_by(cell, position, reach) })
-      and if reach <= @tolerance <= interpolation.max_size and @is_clear_of(cell, position) {
-        @is_clear_by(cell, position, reach)
-      }
+      and if reach <= @tolerance <= interpolation.max_size
+          and @is_clear_by(cell, position, @tolerance) {
+            @is_clear_by(cell, position, reach)
+          }
   } by {
     interpolation.stays_clear(shape_of(@cells[cell]), @corners_of(cell), position, wide, reach)
     interpolation.stays_clear(
