@@ -162,8 +162,7 @@ pub fn Mesh.locate(self, position: Point, hint: Int? = none) -> Outcome fails Ba
   claim if succeeds { @is_right(result, position) }
   claim if succeeds { @is_true_to_cells(result, position) }
 
-  if not is_in_range(position) { fail BadPosition { position } }
-  @outcome(@scan_from(hint, position), position)
+  @outcome(@search(position, hint), position)
 }
 
 // Locates each position in turn, with the last cell found as the hint for the next.
@@ -181,14 +180,7 @@ pub fn Mesh.locate_all(self, positions: [Point], hint: Int? = none) -> List<Outc
     every at, position in positions { @is_true_to_cells(result[at], position) }
   }
 
-  var outcomes = List<Outcome>(), last_cell = hint
-  for position in positions {
-    outcome = @locate(position, last_cell)
-    if outcome is :inside(found) { last_cell = found.cell }
-    outcomes.push(outcome)
-  }
-
-  outcomes
+  @search_all(positions, hint, (finding, position) => @outcome(finding, position))
 }
 
 // Blends a field by the weights of a location in this mesh. `values` has one for each point.

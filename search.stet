@@ -2,8 +2,60 @@
 
 part of cellfind
 
+// What a search made of a position, before any candidate is looked for outside the mesh. `locate`
+// goes on from here to an Outcome, and a transfer to a Placement.
+type Finding = inside(Location) | outside | not_converged(Location)
+
 // Either a cell accepted the position, or these are the cells that failed to converge.
 type Scan = accepted(cell: Int, local: Point) | undecided(List<Int>)
+
+// Searches for each position in turn, with the last cell found as the hint for the next. Returns
+// what `finish` makes of each finding.
+fn Mesh.search_all<Answer: Owned>(
+  self,
+  positions: [Point],
+  hint: Int?,
+  finish: fn(take Finding, Point) -> Answer,
+) -> List<Answer> fails BadPosition {
+  var answers = List<Answer>(), last_cell = hint
+  for position in positions {
+    finding = @search(position, last_cell)
+    if finding is :inside(found) { last_cell = found.cell }
+    answers.push(finish(finding, position))
+  }
+
+  answers
+}
+
+fn Mesh.search(self, position: Point, hint: Int?) -> Finding fails BadPosition {
+  claim never panics
+  claim terminates
+  claim fails == not is_in_range(position)
+  claim if succeeds { @is_right_finding(result, position) }
+  claim if succeeds and @search(position, none) returns unhinted { identical(result, unhinted) }
+
+  if not is_in_range(position) { fail BadPosition { position } }
+
+  match @scan_from(hint, position) {
+    :accepted(cell, local) => :inside(@location(cell, local, position))
+    :undecided(cells) => {
+      best = @nearest_among(cells, position) else return :outside
+      :not_converged(best)
+    }
+  }
+}
+
+fn Mesh.outcome(self, take finding: Finding, position: Point) -> Outcome {
+  claim if @is_right_finding(old finding, position) {
+    @is_right(result, position) and @is_true_to_cells(result, position)
+  }
+
+  match take finding {
+    :inside(found) => :inside(found)
+    :outside => :outside(@nearest(position))
+    :not_converged(best) => :not_converged(best)
+  }
+}
 
 // Tries the candidates numbered under `limit` in rising order, until one accepts the position.
 fn Mesh.scan(self, position: Point, limit: Int) -> Scan {
@@ -49,21 +101,6 @@ fn Mesh.box_has(self, cell: Int, position: Point) -> Bool {
   claim result == @tree.has(cell, position)
 
   0 <= cell < @cells.size and @geometry(cell).bounds(@tolerance).has(position)
-}
-
-fn Mesh.outcome(self, scan: Scan, position: Point) -> Outcome {
-  proved require is_in_range(position)
-
-  claim if @is_right_scan(scan, position, @cells.size) { @is_right(result, position) }
-  claim if @is_true_scan(scan, position, @cells.size) { @is_true_to_cells(result, position) }
-
-  match scan {
-    :accepted(cell, local) => :inside(@location(cell, local, position))
-    :undecided(cells) => {
-      best = @nearest_among(cells, position) else return :outside(@nearest(position))
-      :not_converged(best)
-    }
-  }
 }
 
 fn Mesh.geometry(self, cell: Int) -> Geometry {
@@ -172,6 +209,17 @@ spec fn Mesh.is_true_to_cells(self, outcome: Outcome, position: Point) -> Bool {
     :inside(found) => @are_clear_or_unconverged(position, found.cell)
     :outside(_) => @are_all_clear(position, @tolerance)
     :not_converged(_) => true
+  }
+}
+
+// A finding keeps both kinds of promise, apart from those about an outside position's candidate.
+spec fn Mesh.is_right_finding(self, finding: Finding, position: Point) -> Bool {
+  match finding {
+    :inside(found) =>
+      @is_right(:inside(found), position) and @is_true_to_cells(:inside(found), position)
+    :outside =>
+      @all_rule_out(position, @cells.size, except: []) and @are_all_clear(position, @tolerance)
+    :not_converged(best) => @is_right(:not_converged(best), position)
   }
 }
 

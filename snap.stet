@@ -20,31 +20,20 @@ fn Mesh.place_all(self, positions: [Point], reach: F64) -> List<Placement> fails
       and every at, position in positions { @is_placed(result[at], position, reach) }
   }
 
-  var outcomes = List<Placement>(), last_cell: Int? = none
-  for position in positions {
-    if not is_in_range(position) { fail BadPosition { position } }
-    outcome = @place(position, reach, last_cell)
-    if outcome is :inside(found) { last_cell = found.cell }
-    outcomes.push(outcome)
-  }
-
-  outcomes
+  @search_all(positions, none, (finding, position) => @place(finding, position, reach))
 }
 
-// This is `locate`, until the position is known to be outside.
-fn Mesh.place(self, position: Point, reach: F64, hint: Int?) -> Placement {
-  proved require is_in_range(position)
-
+fn Mesh.place(self, take finding: Finding, position: Point, reach: F64) -> Placement {
   claim never panics
   claim terminates
-  claim @is_placed(result, position, reach)
+  claim if @is_right_finding(old finding, position) and @is_unhinted(old finding, position) {
+    @is_placed(result, position, reach)
+  }
 
-  match @scan_from(hint, position) {
-    :accepted(cell, local) => :inside(@location(cell, local, position))
-    :undecided(cells) => {
-      best = @nearest_among(cells, position) else return @snap(position, reach)
-      :not_converged(best)
-    }
+  match take finding {
+    :inside(found) => :inside(found)
+    :outside => @snap(position, reach)
+    :not_converged(best) => :not_converged(best)
   }
 }
 
@@ -143,6 +132,11 @@ spec fn Mesh.is_placed(self, placement: Placement, position: Point, reach: F64) 
         :outside(nearest) => @fits_outside(placement, nearest, reach)
       }
     }
+}
+
+// The finding is the one that `locate` starts from when it has no hint.
+spec fn Mesh.is_unhinted(self, finding: Finding, position: Point) -> Bool {
+  if @search(position, none) returns unhinted { identical(finding, unhinted) }
 }
 
 spec fn Mesh.fits_outside(self, placement: Placement, nearest: Location?, reach: F64) -> Bool {
