@@ -34,10 +34,11 @@ fn Mesh.nearest_among(self, cells: [Int], position: Point) -> Location? {
   @nearest_of(cells.map(cell => @nearest_in(cell, position, F64.infinity())))
 }
 
-fn Mesh.nearest_in(self, cell: Int, position: Point, reach: F64) -> Location {
+// Returns a cell's own candidate, which may be a poor one if the whole cell is beyond `radius`.
+fn Mesh.nearest_in(self, cell: Int, position: Point, radius: F64) -> Location {
   claim result.cell == cell and @describes(result, position) and not result.distance < 0.0
 
-  @location(cell, @geometry(cell).nearest_local(position, reach, @max_iterations), position)
+  @location(cell, @geometry(cell).nearest_local(position, radius, @max_iterations), position)
 }
 
 // Of equally near candidates, this picks the lowest-numbered.

@@ -63,7 +63,7 @@ fn add_weight(edit row: Row, point: Int, weight: F64) {
     }
   }
 
-  claim are_close(row_total(row, row.size), row_total(old row, (old row).size) + weight, 8)
+  claim agree_to_rounding(row_total(row, row.size), row_total(old row, (old row).size) + weight, 8)
 
   at = row.find_where(entry => entry.point >= point) else row.size
   if at < row.size and row[at].point == point {

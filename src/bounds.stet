@@ -48,18 +48,18 @@ pub fn Bounds.distance_to(self, point: Point) -> F64 {
 pub fn Bounds.center(self) -> Point { (@low + @high) * 0.5 }
 
 // The box has a point that's close to `point`.
-pub spec fn Bounds.comes_within(self, point: Point, reach: F64) -> Bool {
-  any inner: Point { @has(inner) and are_close(inner, point, reach) }
+pub spec fn Bounds.comes_within(self, point: Point, radius: F64) -> Bool {
+  any inner: Point { @has(inner) and are_close(inner, point, radius) }
 }
 
-// Two points of moderate size are within about 0.95 of the reach, which leaves room for rounding.
-pub spec fn are_close(a: Point, b: Point, reach: F64) -> Bool {
+// Two points of moderate size are within about 0.95 of the radius, which leaves room for rounding.
+pub spec fn are_close(a: Point, b: Point, radius: F64) -> Bool {
   opaque
 
-  min_size <= reach <= max_size
+  min_size <= radius <= max_size
     and fits(a, max_size)
     and fits(b, max_size)
-    and gap_between(a, b).length_squared() <= 0.9 * (reach * reach)
+    and gap_between(a, b).length_squared() <= 0.9 * (radius * radius)
 }
 
 pub spec fn gap_between(a: Point, b: Point) -> Point {
@@ -70,21 +70,21 @@ pub spec fn apart(a: F64, b: F64) -> F64 {
   if a > b { a - b } else { b - a }
 }
 
-// Rounding never puts a box out of reach if it has a point that's close.
-pub proof fn Bounds.is_no_farther(self, point: Point, reach: F64) {
-  require @comes_within(point, reach)
+// Rounding never puts a box beyond the radius if it has a point that's close.
+pub proof fn Bounds.is_no_farther(self, point: Point, radius: F64) {
+  require @comes_within(point, radius)
 
-  claim @distance_to(point) < reach
+  claim @distance_to(point) < radius
 
   gap = (@low - point).max(point - @high).max(Point.zero())
   prove every inner: Point {
-    if @has(inner) and are_close(inner, point, reach) { gap.length() < reach }
+    if @has(inner) and are_close(inner, point, radius) { gap.length() < radius }
   } by {
     gap_is_least(@low.x, @high.x, inner.x, point.x)
     gap_is_least(@low.y, @high.y, inner.y, point.y)
     gap_is_least(@low.z, @high.z, inner.z, point.z)
     square_rises(gap, gap_between(inner, point))
-    square_bounds_root(gap.length_squared(), reach)
+    square_bounds_root(gap.length_squared(), radius)
   }
 }
 
@@ -104,8 +104,8 @@ proof fn square_rises(a: Point, b: Point) {
   prove a.x * a.x <= b.x * b.x and a.y * a.y <= b.y * b.y and a.z * a.z <= b.z * b.z
 }
 
-proof fn square_bounds_root(square: F64, reach: F64) {
-  require min_size <= reach <= max_size, 0.0 <= square <= 0.9 * (reach * reach)
+proof fn square_bounds_root(square: F64, radius: F64) {
+  require min_size <= radius <= max_size, 0.0 <= square <= 0.9 * (radius * radius)
 
-  claim square.sqrt() < reach
+  claim square.sqrt() < radius
 }

@@ -28,9 +28,9 @@ pub spec fn BoxTree.has(self, number: Int, point: Point) -> Bool {
   any leaf in @levels[0] { leaf.lowest == number and leaf.bounds.has(point) }
 }
 
-// Says whether the box with this number has a point that's nearer than `reach` to `point`.
-pub spec fn BoxTree.comes_within(self, number: Int, point: Point, reach: F64) -> Bool {
-  any inner: Point { @has(number, inner) and are_close(inner, point, reach) }
+// Says whether the box with this number has a point that's nearer than `radius` to `point`.
+pub spec fn BoxTree.comes_within(self, number: Int, point: Point, radius: F64) -> Bool {
+  any inner: Point { @has(number, inner) and are_close(inner, point, radius) }
 }
 
 // A box's number is its position in `boxes`.
@@ -89,20 +89,20 @@ pub type Walk { tree: read BoxTree, point: Point, queue: Heap<Waiting> }
 pub fn BoxTree.nearest_first(self, point: Point) -> Walk {
   claim result.box_count() == @box_count()
   claim result.is_over() == (@box_count() == 0)
-  claim every reach: F64 {
-    if reach > 0.0 {
-      result.keeps_within(reach) and every number in 0..@box_count() {
-        if @comes_within(number, point, reach) { result.owes(number, reach) }
+  claim every radius: F64 {
+    if radius > 0.0 {
+      result.keeps_within(radius) and every number in 0..@box_count() {
+        if @comes_within(number, point, radius) { result.owes(number, radius) }
       }
     }
   }
 
-  prove every reach: F64 {
+  prove every radius: F64 {
     every leaf in 0..@box_count() {
-      if @is_in_reach(leaf, point, reach) { above(leaf, @levels.size) == 0 }
+      if @is_in_radius(leaf, point, radius) { above(leaf, @levels.size) == 0 }
     }
   } by {
-    @is_under_root(leaf, point, reach)
+    @is_under_root(leaf, point, radius)
   }
 
   var queue = Heap<Waiting>()
@@ -113,32 +113,32 @@ pub fn BoxTree.nearest_first(self, point: Point) -> Walk {
   Walk { tree: self, point, queue }
 }
 
-// Returns the number of the next box that's nearer than `reach`. Those that aren't may be dropped,
-// so `reach` mustn't grow from one call to the next.
-pub fn Walk.next_within(edit self, reach: F64) -> Int? {
+// Returns the number of the next box that's nearer than `radius`. Those that aren't may be dropped,
+// so `radius` mustn't grow from one call to the next.
+pub fn Walk.next_within(edit self, radius: F64) -> Int? {
   claim terminates
   claim @box_count() == (old self).box_count()
   claim if result is some(number) {
     0 <= number < @box_count() and 0 <= @work_left() < (old self).work_left()
   }
 
-  claim if reach == F64.infinity() and not (old self).is_over() { result is not none }
+  claim if radius == F64.infinity() and not (old self).is_over() { result is not none }
 
-  // While the reach stays the same, no box that's within it is skipped.
-  claim if (old self).keeps_within(reach) {
-    @keeps_within(reach) and every number in 0..@box_count() {
-      if (old self).owes(number, reach) {
-        result is some(given) and (given == number or @owes(number, reach))
+  // While the radius stays the same, no box that's within it is skipped.
+  claim if (old self).keeps_within(radius) {
+    @keeps_within(radius) and every number in 0..@box_count() {
+      if (old self).owes(number, radius) {
+        result is some(given) and (given == number or @owes(number, radius))
       }
     }
   }
 
-  while @queue.pop(is_nearer) is some(node) and is_within(node.distance, reach) {
+  while @queue.pop(is_nearer) is some(node) and is_within(node.distance, radius) {
     invariant @work_left() <= (old self).work_left()
-    invariant if reach == F64.infinity() and not (old self).is_over() { not @is_over() }
-    invariant if (old self).keeps_within(reach) { @keeps_within(reach) }
+    invariant if radius == F64.infinity() and not (old self).is_over() { not @is_over() }
+    invariant if (old self).keeps_within(radius) { @keeps_within(radius) }
     invariant every leaf in 0..@box_count() {
-      if @tree.is_in_reach(leaf, @point, reach) and is_under_one(leaf, (old self).queue.items()) {
+      if @tree.is_in_radius(leaf, @point, radius) and is_under_one(leaf, (old self).queue.items()) {
         is_under_one(leaf, @queue.items())
       }
     }
@@ -147,7 +147,7 @@ pub fn Walk.next_within(edit self, reach: F64) -> Int? {
 
     // A leaf that was waiting is under either this node or one that's still in the queue.
     prove every leaf in 0..@box_count() {
-      if @tree.is_in_reach(leaf, @point, reach) and is_under_one(leaf, (old self).queue.items()) {
+      if @tree.is_in_radius(leaf, @point, radius) and is_under_one(leaf, (old self).queue.items()) {
         node.at == above(leaf, node.level) or is_under_one(leaf, @queue.items())
       }
     }
@@ -158,7 +158,7 @@ pub fn Walk.next_within(edit self, reach: F64) -> Int? {
       return @tree.levels[0][node.at].lowest
     }
 
-    queue_children(@tree, node, @point, reach, edit @queue)
+    queue_children(@tree, node, @point, radius, edit @queue)
   }
 
   none
@@ -168,7 +168,7 @@ fn queue_children(
   tree: BoxTree,
   parent: Waiting,
   point: Point,
-  reach: F64,
+  radius: F64,
   edit queue: Heap<Waiting>,
 ) {
   proved require parent.level >= 1 and tree.has_node(parent.level, parent.at)
@@ -177,55 +177,55 @@ fn queue_children(
   claim never panics
   claim every node in queue.items() { tree.has_node(node.level, node.at) }
   claim work_in(queue.items()) < work_in((old queue).items()) + most_nodes_from(parent.level)
-  claim if reach == F64.infinity() { queue.size > 0 }
-  claim if are_within((old queue).items(), reach) { are_within(queue.items(), reach) }
+  claim if radius == F64.infinity() { queue.size > 0 }
+  claim if are_within((old queue).items(), radius) { are_within(queue.items(), radius) }
   claim every node in (old queue).items() { queue.items().any(other => identical(other, node)) }
   claim every leaf in 0..tree.box_count() {
-    if tree.is_in_reach(leaf, point, reach) and above(leaf, parent.level) == parent.at {
+    if tree.is_in_radius(leaf, point, radius) and above(leaf, parent.level) == parent.at {
       is_under_one(leaf, queue.items())
     }
   }
 
-  proof tree.has_child_in_reach(parent, point, reach)
+  proof tree.has_child_in_radius(parent, point, radius)
   level = parent.level - 1
   first = parent.at * fanout
   for at in first..min(first + fanout, tree.levels[level].size) {
     invariant work_in(queue.items())
       <= work_in((old queue).items()) + (at - first) * most_nodes_from(level)
-    invariant if reach == F64.infinity() and at > first { queue.size > 0 }
+    invariant if radius == F64.infinity() and at > first { queue.size > 0 }
     invariant every node in (old queue).items() {
       queue.items().any(other => identical(other, node))
     }
 
     invariant every child in first..at {
-      if tree.levels[level][child].bounds.distance_to(point) < reach {
+      if tree.levels[level][child].bounds.distance_to(point) < radius {
         any node in queue.items() { node.level == level and node.at == child }
       }
     }
 
     distance = tree.levels[level][at].bounds.distance_to(point)
-    if is_within(distance, reach) { queue.push(Waiting { distance, level, at }, is_nearer) }
+    if is_within(distance, radius) { queue.push(Waiting { distance, level, at }, is_nearer) }
   }
 }
 
-fn is_within(distance: F64, reach: F64) -> Bool { distance < reach or reach == F64.infinity() }
+fn is_within(distance: F64, radius: F64) -> Bool { distance < radius or radius == F64.infinity() }
 
 pub spec fn Walk.box_count(self) -> Int { @tree.box_count() }
 
 pub spec fn Walk.is_over(self) -> Bool { @queue.size == 0 }
 
-// Every node that's waiting is within the reach, so none of them will end the walk early.
-pub spec fn Walk.keeps_within(self, reach: F64) -> Bool { are_within(@queue.items(), reach) }
+// Every node that's waiting is within the radius, so none of them will end the walk early.
+pub spec fn Walk.keeps_within(self, radius: F64) -> Bool { are_within(@queue.items(), radius) }
 
-spec fn are_within(nodes: [Waiting], reach: F64) -> Bool {
-  every node in nodes { is_within(node.distance, reach) }
+spec fn are_within(nodes: [Waiting], radius: F64) -> Bool {
+  every node in nodes { is_within(node.distance, radius) }
 }
 
-// The box with this number is within the reach, and is still to come.
-pub spec fn Walk.owes(self, number: Int, reach: F64) -> Bool {
+// The box with this number is within the radius, and is still to come.
+pub spec fn Walk.owes(self, number: Int, radius: F64) -> Bool {
   any leaf, node in @tree.levels[0] {
     node.lowest == number
-      and @tree.is_in_reach(leaf, @point, reach)
+      and @tree.is_in_radius(leaf, @point, radius)
       and is_under_one(leaf, @queue.items())
   }
 }
@@ -251,7 +251,7 @@ spec fn BoxTree.has_node(self, level: Int, at: Int) -> Bool {
   0 <= level < @levels.size and 0 <= at < @levels[level].size
 }
 
-// A tie goes to the node that's nearer to the leaves, so that the search soon has a reach.
+// A tie goes to the node that's nearer to the leaves, so that the search soon has a radius.
 fn is_nearer(a: Waiting, b: Waiting) -> Bool { (a.distance, a.level) < (b.distance, b.level) }
 
 fn Node.may_hold(self, point: Point, limit: Int) -> Bool { (@lowest < limit) & @bounds.has(point) }

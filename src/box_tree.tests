@@ -39,25 +39,25 @@ test "a point so far off that all distances round alike doesn't visit every box"
   boxes = random_boxes(edit rng, 100)
   point = vec3(1e30, 1e30, 1e30)
   tree = BoxTree(boxes)
-  var walk = tree.nearest_first(point), reach = F64.infinity()
-  while walk.next_within(reach) is some(number) {
+  var walk = tree.nearest_first(point), radius = F64.infinity()
+  while walk.next_within(radius) is some(number) {
     visits += 1
-    reach = boxes[number].distance_to(point)
+    radius = boxes[number].distance_to(point)
   }
 
   expect visits == 1
 }
 
-test "a walk gives each box that's in reach once, nearest first" (count: u8, seed: u32) {
+test "a walk gives each box that's within the radius once, nearest first" (count: u8, seed: u32) {
   var rng = random.new(seed)
   boxes = random_boxes(edit rng, count)
   tree = BoxTree(boxes)
   point = grid_point(edit rng, 12)
   distances = boxes.map(box => (point.max(box.low).min(box.high) - point).length())
-  for reach in [2.0, F64.infinity()] {
+  for radius in [2.0, F64.infinity()] {
     var walk = tree.nearest_first(point), seen = List<Int>()
-    while walk.next_within(reach) is some(number) { seen.push(number) }
+    while walk.next_within(radius) is some(number) { seen.push(number) }
     expect seen.map(number => distances[number]).is_sorted()
-    expect seen.sorted() == List.filled_by(count, i => i).filter(i => distances[i] < reach)
+    expect seen.sorted() == List.filled_by(count, i => i).filter(i => distances[i] < radius)
   }
 }

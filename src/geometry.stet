@@ -4,7 +4,7 @@
 // only says so once a plane separates the point from each of its pieces. A piece that neither
 // reaches the point nor is separated from it is halved, and each half is tried again.
 
-part proofs/box, proofs/reach, proofs/pieces
+part proofs/box, proofs/radius, proofs/pieces
 
 import vectors { Axis, vec3 }
 import ./bounds { Bounds, apart, are_close, gap_between }
@@ -68,9 +68,9 @@ pub fn Geometry.bounds(self, tolerance: F64) -> Bounds {
 
   // The box also comes within any distance that the cell comes within 0.9 of.
   claim every position: Point {
-    every reach: F64 {
+    every radius: F64 {
       if tolerance >= 0.0 {
-        result.comes_within(position, reach) or is_clear(@shape, @used_corners(), position, reach)
+        result.comes_within(position, radius) or is_clear(@shape, @used_corners(), position, radius)
       }
     }
   }
@@ -194,25 +194,25 @@ pub fn Geometry.verdict(self, position: Point, tolerance: F64, max_iterations: I
 }
 
 // Returns the local coordinates of the nearest point to `position` that it finds. It gives up
-// early, with a poorer point, once the whole cell is known to be beyond `reach`.
+// early, with a poorer point, once the whole cell is known to be beyond `radius`.
 //
 // Newton's method can stop at a repeated corner, on the wrong side of a twist, or partway along a
 // thin cell. So the pieces that might have a nearer point are halved, the most promising first.
 // That only gets close, and can run out of iterations, so it ends by searching the faces, unless
 // it's allowed no more than one descent's iterations. The faces have the nearest point of any cell
 // that doesn't fold or hold the position.
-pub fn Geometry.nearest_local(self, position: Point, reach: F64, max_iterations: Int) -> Point {
+pub fn Geometry.nearest_local(self, position: Point, radius: F64, max_iterations: Int) -> Point {
   require max_iterations >= 1
 
   claim @shape.contains(result)
 
   limit = min(max_iterations, iterations_for_nearest)
   whole = Piece.whole(@seen_from(position))
-  first = whole.patch.approach(reach, limit)
+  first = whole.patch.approach(radius, limit)
   var nearest = first.local, least = first.distance
   var lead = Lead.of(whole, first), waiting = Heap<Lead>()
   var iterations_left = max_iterations - first.iterations
-  while lead.clearance < nearer_share * min(reach, least) and iterations_left > 0 {
+  while lead.clearance < nearer_share * min(radius, least) and iterations_left > 0 {
     // Memory is bounded, however many iterations are allowed.
     invariant waiting.size <= max_waiting
     decreases max_waiting - waiting.size
@@ -220,7 +220,7 @@ pub fn Geometry.nearest_local(self, position: Point, reach: F64, max_iterations:
     if waiting.size == max_waiting { break }
     other = lead.piece.split_off(0.0)
     for half in [lead.piece, other] {
-      descent = half.patch.approach(min(reach, least), limit)
+      descent = half.patch.approach(min(radius, least), limit)
       iterations_left -= descent.iterations
       waiting.push(Lead.of(half, descent), is_more_promising)
       if descent.distance + half.drift < least {
@@ -236,7 +236,7 @@ pub fn Geometry.nearest_local(self, position: Point, reach: F64, max_iterations:
 
   // A lead's clearance was raised to allow for rounding, and this one has to be lowered instead.
   clearance = max(first.clearance, lead.clearance - 2.0 * lead.piece.rounding(0.0))
-  to_beat = min(reach, least)
+  to_beat = min(radius, least)
   if to_beat - clearance <= settled_share * whole.patch.largest_offset() { return nearest }
   whole.patch.nearest_on_faces(nearest, to_beat) else nearest
 }

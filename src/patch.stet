@@ -24,8 +24,8 @@ const max_halvings = 10
 const max_exponent = 1023
 
 // Runs Newton's method from `start`, toward the query point or the nearest that it can get. It
-// stops early once the whole patch is known to be farther off than `reach`.
-pub fn Patch.descend(self, start: Point, reach: F64, max_iterations: Int) -> Descent {
+// stops early once the whole patch is known to be farther off than `radius`.
+pub fn Patch.descend(self, start: Point, radius: F64, max_iterations: Int) -> Descent {
   require max_iterations >= 1
 
   claim 1 <= result.iterations <= max_iterations
@@ -39,7 +39,7 @@ pub fn Patch.descend(self, start: Point, reach: F64, max_iterations: Int) -> Des
     iterations += 1
     step = here.step(@shape)
     clearance = max(clearance, @clearance_along(step.gap))
-    if clearance > reach { break }
+    if clearance > radius { break }
 
     move = step.local - here.local
     here = mapping.advance(here, move) else break
@@ -50,20 +50,20 @@ pub fn Patch.descend(self, start: Point, reach: F64, max_iterations: Int) -> Des
 }
 
 // Descends from the center, and again from the nearest corner if that did no better than it.
-pub fn Patch.approach(self, reach: F64, max_iterations: Int) -> Descent {
+pub fn Patch.approach(self, radius: F64, max_iterations: Int) -> Descent {
   require max_iterations >= 1
 
   claim 1 <= result.iterations <= 2 * max_iterations
   claim @shape.contains(result.local)
 
-  first = @descend(@shape.center(), reach, max_iterations)
-  if first.clearance > reach { return first }
+  first = @descend(@shape.center(), radius, max_iterations)
+  if first.clearance > radius { return first }
 
   // A twisted face rises toward two corners, and the descent may have set off for the farther one.
   corner = @corners[..@shape.corner_count].find_min_by(offset => offset.length_squared())
     else panic("every shape has corners")
   if first.distance <= @corners[corner].length() { return first }
-  second = @descend(@shape.corners()[corner], reach, max_iterations)
+  second = @descend(@shape.corners()[corner], radius, max_iterations)
   Descent { ..second, iterations: first.iterations + second.iterations }
 }
 

@@ -24,7 +24,7 @@ test "from outside, it ends at the nearest point of the boundary" {
   expect descent.distance == 5.0 and descent.clearance == 5.0
 }
 
-test "a patch that's plainly out of reach takes one iteration" {
+test "a patch that's plainly beyond the radius takes one iteration" {
   shape = each(Shape.all)
   descent = seen_from(vec3(-1.0, 0.5, 0.0), shape, shape.corners()).descend(shape.center(), 0.5, 50)
   expect descent.clearance.is_near(1.0, 1e-15) and descent.iterations == 1

@@ -3,7 +3,9 @@
 part of cellfind
 
 // `a` and `b` are within `steps` rounding errors of each other.
-spec fn are_close(a: F64, b: F64, steps: Int) -> Bool { (a - b).abs() <= F64(steps) * 2e-15 }
+spec fn agree_to_rounding(a: F64, b: F64, steps: Int) -> Bool {
+  (a - b).abs() <= F64(steps) * 2e-15
+}
 
 proof fn total_grows(row: [RowEntry], count: Int) {
   require are_positive(row), 0 <= count <= row.size
@@ -45,7 +47,7 @@ proof fn keeping_up(total: F64, given: F64, weight: F64, steps: Int) {
   claim total <= 1.1
   claim if weight == 0.0 { keeps_up(total, given + weight, steps + 1) }
   claim every next: F64 {
-    if are_close(next, total + weight, 8) { keeps_up(next, given + weight, steps + 1) }
+    if agree_to_rounding(next, total + weight, 8) { keeps_up(next, given + weight, steps + 1) }
   }
 }
 
@@ -77,14 +79,14 @@ proof fn adding_adds(before: [RowEntry], after: [RowEntry], at: Int, weight: F64
   claim if count <= at {
     row_total(after, count) == row_total(before, count)
   } else {
-    are_close(row_total(after, count), row_total(before, old_count) + weight, count)
+    agree_to_rounding(row_total(after, count), row_total(before, old_count) + weight, count)
   }
 
   if count == 0 { return }
   total_grows(before, before.size)
   adding_adds(before, after, at, weight, count - 1)
   if count - 1 > at {
-    stays_close(
+    keeps_agreeing(
       row_total(after, count - 1),
       row_total(before, old_count - 1),
       weight,
@@ -98,17 +100,17 @@ proof fn adding_adds(before: [RowEntry], after: [RowEntry], at: Int, weight: F64
   }
 }
 
-proof fn stays_close(a: F64, b: F64, weight: F64, next: F64, steps: Int) {
+proof fn keeps_agreeing(a: F64, b: F64, weight: F64, next: F64, steps: Int) {
   require 0.0 <= b <= 1.1, 0.0 <= weight <= 1.0, 0.0 <= next <= 1.1, 0 <= steps <= 8
-  require are_close(a, b + weight, steps)
+  require agree_to_rounding(a, b + weight, steps)
 
-  claim are_close(a + next, b + next + weight, steps + 1)
+  claim agree_to_rounding(a + next, b + next + weight, steps + 1)
 }
 
 proof fn regroups(a: F64, b: F64, c: F64, steps: Int) {
   require 0.0 <= a <= 1.1, 0.0 <= b <= 1.1, 0.0 <= c <= 1.0, 1 <= steps <= 8
 
-  claim are_close(a + (b + c), a + b + c, steps)
+  claim agree_to_rounding(a + (b + c), a + b + c, steps)
 }
 
 // The total of what's kept of `steps` entries lacks at most a millionth for each.
@@ -134,7 +136,7 @@ proof fn scaling_scales(before: [RowEntry], after: [RowEntry], total: F64, count
   require after.size == before.size, 0 <= count <= after.size <= 8
   require every i, entry in after { entry.weight == before[i].weight / total }
 
-  claim are_close(row_total(after, count), row_total(before, count) / total, count)
+  claim agree_to_rounding(row_total(after, count), row_total(before, count) / total, count)
 
   if count == 0 { return }
   total_grows(before, before.size)
@@ -150,9 +152,9 @@ proof fn scaling_scales(before: [RowEntry], after: [RowEntry], total: F64, count
 
 proof fn scales(a: F64, b: F64, next: F64, total: F64, steps: Int) {
   require 0.0 <= b <= 1.1, 0.0 <= next <= 1.1, 0.9 <= total <= 1.1, 0 <= steps <= 8
-  require are_close(a, b / total, steps)
+  require agree_to_rounding(a, b / total, steps)
 
-  claim are_close(a + next / total, (b + next) / total, steps + 1)
+  claim agree_to_rounding(a + next / total, (b + next) / total, steps + 1)
 }
 
 // Even the least of floats isn't rounded down to zero.
