@@ -10,8 +10,9 @@ import vectors { Axis }
 import ./src/box_tree { BoxTree, Walk }
 import ./src/cell as cell_list { shape_of }
 import ./src/geometry { Geometry, Verdict }
-import ./src/interpolation { are_within, interpolate, is_clear, weighted_point, weighted_sum }
+import ./src/interpolation { are_within, interpolate, is_clear }
 import ./src/shape
+import ./src/weighting { weighted_point, weighted_sum }
 
 // This is std's `vectors.Vec3<F64>`, so make one with `vectors.vec3(x, y, z)`.
 pub type Point = shape.Point
@@ -257,7 +258,7 @@ pub proof fn blend_interpolates(
     (mesh.blend(location, values) - interpolate(shape_of(cell), at_corners, location.local)).abs()
       <= 2e-14 * scale
   } by {
-    interpolation.weights_interpolate(
+    weighting.weights_interpolate(
       shape_of(cell),
       location.local,
       location.weights,

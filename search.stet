@@ -333,7 +333,7 @@ proof fn Mesh.accepts_at_corner(self, found: Location, position: Point, corner: 
   prove identical(found.local, kind.corners()[corner])
   shape.corner_has_all_weight(kind, corner)
   prove every other in @corners_of(found.cell) { other.is_finite() } by { prove is_in_range(other) }
-  interpolation.one_weight_picks_point(corner, found.weights, @corners_of(found.cell), position)
+  weighting.one_weight_picks_point(corner, found.weights, @corners_of(found.cell), position)
 }
 
 // NaN would be neither within the tolerance nor beyond it.

@@ -11,10 +11,11 @@ import ./bounds { Bounds, apart, are_close, gap_between }
 import ./cell { Cell, shape_of }
 import ./interpolation {
   along, are_halves, are_separate_edges, is_behind, is_scale, is_unit, fits, have_moderate_sizes,
-  is_clear, is_first_at, max_size, min_size, offsets, point_at, weighted_point,
+  is_clear, is_first_at, max_size, min_size, offsets, point_at,
 }
 import ./patch { Descent, Patch, max_offset }
 import ./shape { Cut, Point, Shape, max_corners }
+import ./weighting { weighted_point }
 
 // A cell's corners in space. Those past the shape's count are unused.
 pub data Geometry { shape: Shape, corners: [Point; max_corners] }
@@ -142,7 +143,7 @@ pub fn Geometry.corner_at(self, position: Point) -> Point? {
   corner = try @corners[..@shape.corner_count].find_where(corner => corner == position)
   proof shape.corner_has_all_weight(@shape, corner)
   spec weights = @shape.weights(@shape.corners()[corner])[..@shape.corner_count]
-  proof interpolation.one_weight_picks_point(corner, weights, @used_corners(), position)
+  proof weighting.one_weight_picks_point(corner, weights, @used_corners(), position)
   @shape.corners()[corner]
 }
 

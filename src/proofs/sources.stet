@@ -34,7 +34,7 @@ proof fn Source.gives_its_corner(self, value: F64, field: Field, component: Int,
 
   at_corners = field.column(component, @corners())
   if every other in at_corners { other.is_finite() } {
-    interpolation.one_weight_picks(corner, @weights, at_corners, at_corners.size)
+    weighting.one_weight_picks(corner, @weights, at_corners, at_corners.size)
     return
   }
 
