@@ -4,7 +4,7 @@
 // only says so once a plane separates the point from each of its pieces. A piece that neither
 // reaches the point nor is separated from it is halved, and each half is tried again.
 
-part proofs/box, proofs/radius, proofs/pieces
+part nearest, proofs/box, proofs/radius, proofs/pieces
 
 import vectors { Axis, vec3 }
 import ./bounds { Bounds, apart, are_close, gap_between }
@@ -37,17 +37,6 @@ const iterations_per_piece = 16
 // About this many halvings take the largest cell down to the finest tolerance on all three axes. If
 // a piece is still undecided then, rounding is the cause, and going on would only fill memory.
 const max_waiting = 2000
-
-// Toward a point that's off a curved face, each iteration removes only a share of the error.
-const iterations_for_nearest = 64
-
-// A piece is only halved if it might have a point within this share of the least distance so far.
-// That leaves a candidate under 0.1% farther off than the nearest point.
-const nearer_share = 0.9991
-
-// The faces are only searched if they might have a point that's nearer by more than this share of
-// the largest offset. That's less than a mesh allows between distances that tie.
-const settled_share = 4.0 * F64.epsilon()
 
 pub fn Geometry.of(cell: Cell, points: [Point]) -> Geometry {
   proved require every point in cell.corners() { 0 <= point < points.size }
@@ -193,63 +182,6 @@ pub fn Geometry.verdict(self, position: Point, tolerance: F64, max_iterations: I
 
   :not_converged
 }
-
-// Returns the local coordinates of the nearest point to `position` that it finds. It gives up
-// early, with a poorer point, once the whole cell is known to be beyond `radius`.
-//
-// Newton's method can stop at a repeated corner, on the wrong side of a twist, or partway along a
-// thin cell. So the pieces that might have a nearer point are halved, the most promising first.
-// That only gets close, and can run out of iterations, so it ends by searching the faces, unless
-// it's allowed no more than one descent's iterations. The faces have the nearest point of any cell
-// that doesn't fold or hold the position.
-pub fn Geometry.nearest_local(self, position: Point, radius: F64, max_iterations: Int) -> Point {
-  require max_iterations >= 1
-
-  claim @shape.contains(result)
-
-  limit = min(max_iterations, iterations_for_nearest)
-  whole = Piece.whole(@seen_from(position))
-  first = whole.patch.approach(radius, limit)
-  var nearest = first.local, least = first.distance
-  var lead = Lead.of(whole, first), waiting = Heap<Lead>()
-  var iterations_left = max_iterations - first.iterations
-  while lead.clearance < nearer_share * min(radius, least) and iterations_left > 0 {
-    // Memory is bounded, however many iterations are allowed.
-    invariant waiting.size <= max_waiting
-    decreases max_waiting - waiting.size
-
-    if waiting.size == max_waiting { break }
-    other = lead.piece.split_off(0.0)
-    for half in [lead.piece, other] {
-      descent = half.patch.approach(min(radius, least), limit)
-      iterations_left -= descent.iterations
-      waiting.push(Lead.of(half, descent), is_more_promising)
-      if descent.distance + half.drift < least {
-        nearest = @shape.confine(half.in_cell.position_at(descent.local))
-        least = descent.distance
-      }
-    }
-
-    lead = waiting.pop(is_more_promising) else panic("two halves were just added")
-  }
-
-  if max_iterations <= iterations_for_nearest { return nearest }
-
-  // A lead's clearance was raised to allow for rounding, and this one has to be lowered instead.
-  clearance = max(first.clearance, lead.clearance - 2.0 * lead.piece.rounding(0.0))
-  to_beat = min(radius, least)
-  if to_beat - clearance <= settled_share * whole.patch.largest_offset() { return nearest }
-  whole.patch.nearest_on_faces(nearest, to_beat) else nearest
-}
-
-// A piece that has been searched. Apart from rounding, it has no point within `clearance`.
-data Lead { piece: Piece, clearance: F64 }
-
-fn Lead.of(piece: Piece, descent: Descent) -> Lead {
-  Lead { piece, clearance: descent.clearance + piece.rounding(0.0) }
-}
-
-fn is_more_promising(a: Lead, b: Lead) -> Bool { a.clearance < b.clearance }
 
 fn Geometry.seen_from(self, position: Point) -> Patch {
   claim result.shape == @shape
