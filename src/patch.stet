@@ -1,9 +1,9 @@
 // A cell in space, and Newton's method on its mapping from local coordinates.
 
-import ./facet { Facet, Spot }
 import ./interpolation { fits, is_behind, is_unit, max_size }
 import ./linear { Linear }
 import ./shape { Point, Shape, max_corners }
+import ./swept_face { Spot, SweptFace }
 
 // A cell, or a piece of one. Its corners are measured from the query point, so that precision
 // doesn't depend on how far the mesh is from the origin. Those past the shape's count are unused.
@@ -75,13 +75,13 @@ pub fn Patch.nearest_on_faces(self, guess: Point, limit: F64) -> Point? {
   zoom = @zoom()
   away = -@mapping(zoom).linear_at(guess).gap.normalize_or_zero()
   var nearest: Point? = none, least = limit * zoom
-  for outline in @shape.outlines() {
-    face = Facet.of(@corners, outline, zoom)
-    if face.corners.all(corner => corner.dot(away) > least) { continue }
+  for face in @shape.faces() {
+    swept = SweptFace.of(@corners, face, zoom)
+    if swept.corners.all(corner => corner.dot(away) > least) { continue }
 
-    Spot { a, b, offset } = face.nearest()
+    Spot { a, b, offset } = swept.nearest()
     if offset.length() < least {
-      nearest = @shape.confine(Facet.of(@shape.corners(), outline).position_at(a, b))
+      nearest = @shape.confine(SweptFace.of(@shape.corners(), face).position_at(a, b))
       least = offset.length()
     }
   }

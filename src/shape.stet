@@ -45,85 +45,65 @@ pub fn Shape.corners(self) -> [Point] {
   }
 }
 
-// The local coordinates `origin + first * a + second * b`, where a and b run from 0 to 1. On a
-// triangle, their sum is at most 1 too. `outward` points out of the cell.
-pub data Face { origin: Point, first: Point, second: Point, outward: Point, is_triangle: Bool }
+// A face has the local coordinates `origin + first * a + second * b`, where a and b run from 0
+// to 1. On a triangle, their sum is at most 1 too.
+pub data Face {
+  // These go around the face, and a triangle repeats its last.
+  corners: [Int; 4],
+
+  // This points out of the cell.
+  outward: Point,
+
+  // These follow from the corners, and are kept since every step of Newton's method needs them.
+  origin: Point,
+  first: Point,
+  second: Point,
+  is_triangle: Bool,
+}
+
+fn Face.of(shape: Shape, corners: [Int; 4], outward: Point) -> Face {
+  origin = shape.corners()[corners[0]]
+  first = shape.corners()[corners[1]] - origin
+  second = shape.corners()[corners[3]] - origin
+  Face { corners, outward, origin, first, second, is_triangle: corners[2] == corners[3] }
+}
 
 // Says whether local coordinates are on the cell's side of the face, and not on it.
 pub fn Face.has_behind(self, local: Point) -> Bool { local.dot(@outward) < @origin.dot(@outward) }
 
-const zero = vec3(0.0, 0.0, 0.0)
 const r_axis = vec3(1.0, 0.0, 0.0)
 const s_axis = vec3(0.0, 1.0, 0.0)
 const t_axis = vec3(0.0, 0.0, 1.0)
 
-const quad_faces: List<Face> = [square(zero, r_axis, s_axis, -t_axis)]
+const quad_faces: List<Face> = [Face.of(:quad, [0, 1, 2, 3], -t_axis)]
 
 const wedge_faces: List<Face> = [
-  square(zero, s_axis, t_axis, -r_axis),
-  square(zero, r_axis, t_axis, -s_axis),
-  square(r_axis, s_axis - r_axis, t_axis, r_axis + s_axis),
-  triangle(zero, -t_axis),
-  triangle(t_axis, t_axis),
+  Face.of(:wedge, [0, 2, 5, 3], -r_axis),
+  Face.of(:wedge, [0, 1, 4, 3], -s_axis),
+  Face.of(:wedge, [1, 2, 5, 4], r_axis + s_axis),
+  Face.of(:wedge, [0, 1, 2, 2], -t_axis),
+  Face.of(:wedge, [3, 4, 5, 5], t_axis),
 ]
 
 const brick_faces: List<Face> = [
-  square(zero, s_axis, t_axis, -r_axis),
-  square(r_axis, s_axis, t_axis, r_axis),
-  square(zero, r_axis, t_axis, -s_axis),
-  square(s_axis, r_axis, t_axis, s_axis),
-  square(zero, r_axis, s_axis, -t_axis),
-  square(t_axis, r_axis, s_axis, t_axis),
+  Face.of(:brick, [0, 3, 7, 4], -r_axis),
+  Face.of(:brick, [1, 2, 6, 5], r_axis),
+  Face.of(:brick, [0, 1, 5, 4], -s_axis),
+  Face.of(:brick, [3, 2, 6, 7], s_axis),
+  Face.of(:brick, [0, 1, 2, 3], -t_axis),
+  Face.of(:brick, [4, 5, 6, 7], t_axis),
 ]
-
-fn square(origin: Point, first: Point, second: Point, outward: Point) -> Face {
-  Face { origin, first, second, outward, is_triangle: false }
-}
-
-fn triangle(origin: Point, outward: Point) -> Face {
-  Face { origin, first: r_axis, second: s_axis, outward, is_triangle: true }
-}
 
 // A quadrilateral is its own only face.
 pub fn Shape.faces(self) -> [Face] {
+  claim every face in result {
+    every corner in face.corners { 0 <= corner < @corner_count }
+  }
+
   match self {
     :quad => quad_faces[..]
     :wedge => wedge_faces[..]
     :brick => brick_faces[..]
-  }
-}
-
-// The corners that go around a face. A triangle repeats its last.
-pub type Outline = [Int; 4]
-
-const quad_outlines: List<Outline> = [[0, 1, 2, 3]]
-
-const wedge_outlines: List<Outline> = [
-  [0, 2, 5, 3],
-  [0, 1, 4, 3],
-  [1, 2, 5, 4],
-  [0, 1, 2, 2],
-  [3, 4, 5, 5],
-]
-
-const brick_outlines: List<Outline> = [
-  [0, 3, 7, 4],
-  [1, 2, 6, 5],
-  [0, 1, 5, 4],
-  [3, 2, 6, 7],
-  [0, 1, 2, 3],
-  [4, 5, 6, 7],
-]
-
-pub fn Shape.outlines(self) -> [Outline] {
-  claim every outline in result {
-    every corner in outline { 0 <= corner < @corner_count }
-  }
-
-  match self {
-    :quad => quad_outlines[..]
-    :wedge => wedge_outlines[..]
-    :brick => brick_outlines[..]
   }
 }
 

@@ -32,12 +32,20 @@ test "a cell contains just the local coordinates between its corners" {
   expect Shape.quad.contains(local) == (is_in_cube and t == 0)
 }
 
-test "each outline goes around one of the shape's faces" {
+test "each face's corners go around it" {
   shape = each(Shape.all)
-  expect shape.outlines().size == shape.faces().size
-  for at, Face { origin, first, second, is_triangle, .. } in shape.faces() {
+  for Face { corners, origin, first, second, is_triangle, .. } in shape.faces() {
     far = if is_triangle { second } else { first + second }
-    expect shape.outlines()[at].map(corner => shape.corners()[corner] - origin)
+    expect corners.map(corner => shape.corners()[corner] - origin)
       == [Point.zero(), first, far, second]
+  }
+}
+
+test "each face has just the shape's other corners behind it" {
+  shape = each(Shape.all)
+  for face in shape.faces() {
+    for corner, local in shape.corners() {
+      expect face.has_behind(local) == not face.corners.has(corner)
+    }
   }
 }

@@ -1,7 +1,8 @@
 import vectors { vec3 }
+import ./shape { Shape }
 
-fn seen_from(position: Point, corners: [Point]) -> Facet {
-  Facet.of(corners.map(corner => corner - position), [0, 1, 2, 3])
+fn seen_from(position: Point, corners: [Point]) -> SweptFace {
+  SweptFace.of(corners.map(corner => corner - position), Shape.quad.faces()[0])
 }
 
 // On the saddle z = xy, the distance from (0, 0, h) is level at the center, and least where x and y

@@ -5,13 +5,13 @@
 // out by a straight rung that slides along two opposite edges, the rails. A rung's nearest point
 // has a formula, which leaves only the rung to search for.
 
-import ./shape { Outline, Point }
+import ./shape { Face, Point }
 
-// A face whose corners go around it, and are measured from the query point. Its first rung joins
-// the first two corners, and its last rung the other two.
-pub data Facet { corners: [Point; 4] }
+// A face in space. Its corners go around it, and are measured from the query point. Its first rung
+// joins the first two corners, and its last rung the other two.
+pub data SweptFace { corners: [Point; 4] }
 
-// A point of a facet, which is a share `a` of the way along the rung that's a share `b` of the way
+// A point of a face, which is a share `a` of the way along the rung that's a share `b` of the way
 // along the rails. `offset` runs to it from the query point.
 pub data Spot { a: F64, b: F64, offset: Point }
 
@@ -25,39 +25,41 @@ const parts = 4096
 // Half of these are halvings, which is enough to close in on a rung to within rounding.
 const max_steps = 106
 
-// A search ends when the distance could only fall by this much more, in a facet of size 1.
+// A search ends when the distance could only fall by this much more, in a face of size 1.
 const last_gain = 0.25 * F64.epsilon()
 
 // What rounding may add to a term of the slope, as a share of the lengths that it's made from.
 const rounding_share = 64.0 * F64.epsilon()
 
 // Picks out a face's corners, and scales them by `zoom`.
-pub fn Facet.of(corners: [Point], outline: Outline, zoom: F64 = 1.0) -> Facet {
-  proved require every corner in outline { 0 <= corner < corners.size }
+pub fn SweptFace.of(corners: [Point], face: Face, zoom: F64 = 1.0) -> SweptFace {
+  proved require every corner in face.corners { 0 <= corner < corners.size }
 
-  [a, b, c, d] = outline
-  Facet { corners: [corners[a] * zoom, corners[b] * zoom, corners[c] * zoom, corners[d] * zoom] }
+  [a, b, c, d] = face.corners
+  SweptFace {
+    corners: [corners[a] * zoom, corners[b] * zoom, corners[c] * zoom, corners[d] * zoom],
+  }
 }
 
-pub fn Facet.position_at(self, a: F64, b: F64) -> Point {
+pub fn SweptFace.position_at(self, a: F64, b: F64) -> Point {
   @corners[0].mix(@corners[3], b).mix(@corners[1].mix(@corners[2], b), a)
 }
 
-// The facet should have a size of about 1, since this multiplies up to six lengths together.
-pub fn Facet.nearest(self) -> Spot {
+// The face should have a size of about 1, since this multiplies up to six lengths together.
+pub fn SweptFace.nearest(self) -> Spot {
   // Rungs that fan out from a triangle's tip could all be nearest there, with no slope to follow.
-  turned = Facet { corners: [@corners[0], @corners[3], @corners[2], @corners[1]] }
+  turned = SweptFace { corners: [@corners[0], @corners[3], @corners[2], @corners[1]] }
   if @shortest_rung() <= turned.shortest_rung() { return @sweep() }
   Spot { a, b, offset } = turned.sweep()
   Spot { a: b, b: a, offset }
 }
 
-fn Facet.shortest_rung(self) -> F64 {
+fn SweptFace.shortest_rung(self) -> F64 {
   min(@rung(0.0).length_squared(), @rung(1.0).length_squared())
 }
 
 // Tries the four edges, and then each dip in the rungs' distance.
-fn Facet.sweep(self) -> Spot {
+fn SweptFace.sweep(self) -> Spot {
   var nearest = nearer(@on_rung(0.0), @on_rung(1.0))
   nearest = nearer(nearest, nearer(@on_rail(0.0), @on_rail(1.0)))
 
@@ -86,7 +88,7 @@ fn Facet.sweep(self) -> Spot {
 // Closes in on the rung where the distance stops falling. Taking the slope to be straight usually
 // gets there in a few steps. But in a thin face one side of the dip is far steeper than the other,
 // so every other step just halves what's left.
-fn Facet.dip_between(self, start: Spot, end: Spot) -> Spot {
+fn SweptFace.dip_between(self, start: Spot, end: Spot) -> Spot {
   var low = start, high = end
   for step in 0..max_steps {
     (fall, rise, width) = (-@slope(low), @slope(high), high.b - low.b)
@@ -102,7 +104,7 @@ fn Facet.dip_between(self, start: Spot, end: Spot) -> Spot {
 }
 
 // Returns how fast half the square of a rung's distance grows with b, given its nearest point.
-fn Facet.slope(self, spot: Spot) -> F64 { spot.offset.dot(@rail(spot.a)) }
+fn SweptFace.slope(self, spot: Spot) -> F64 { spot.offset.dot(@rail(spot.a)) }
 
 // Says whether the distance may turn more than once between two rungs, which could hide a dip.
 //
@@ -110,7 +112,7 @@ fn Facet.slope(self, spot: Spot) -> F64 { spot.offset.dot(@rail(spot.a)) }
 // anyway. The square of the distance is then start² - along² / length, where `along` is the dot
 // product of start and rung, and `length` is rung². Its slope times length² is a polynomial of
 // degree five, which has no more roots than its terms have changes of sign.
-fn Facet.may_turn_twice(self, from: F64, to: F64) -> Bool {
+fn SweptFace.may_turn_twice(self, from: F64, to: F64) -> Bool {
   (rail, twist) = (@rail(0.0), @rail(1.0) - @rail(0.0))
   (p, q, u, v) = (@start(from), @start(to), @rung(from), @rung(to))
   length = [u.dot(u), 2.0 * u.dot(v), v.dot(v)]
@@ -149,25 +151,25 @@ fn product(first: [F64; 3], second: [F64; 3], third: [F64; 2]) -> [F64; 6] {
   terms
 }
 
-fn Facet.on_rung(self, b: F64) -> Spot {
+fn SweptFace.on_rung(self, b: F64) -> Spot {
   (a, offset) = nearest_on(@start(b), @rung(b))
   Spot { a, b, offset }
 }
 
-fn Facet.on_rail(self, a: F64) -> Spot {
+fn SweptFace.on_rail(self, a: F64) -> Spot {
   (b, offset) = nearest_on(between(@corners[0], @corners[1], a), @rail(a))
   Spot { a, b, offset }
 }
 
 // Returns where a rung starts.
-fn Facet.start(self, b: F64) -> Point { between(@corners[0], @corners[3], b) }
+fn SweptFace.start(self, b: F64) -> Point { between(@corners[0], @corners[3], b) }
 
 // These two return the way from one end of a rung or a rail to the other.
-fn Facet.rung(self, b: F64) -> Point {
+fn SweptFace.rung(self, b: F64) -> Point {
   between(@corners[1] - @corners[0], @corners[2] - @corners[3], b)
 }
 
-fn Facet.rail(self, a: F64) -> Point {
+fn SweptFace.rail(self, a: F64) -> Point {
   between(@corners[3] - @corners[0], @corners[2] - @corners[1], a)
 }
 
