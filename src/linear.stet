@@ -2,6 +2,7 @@
 // settle on a second solution outside it, so this one stops at the nearest point of the boundary.
 
 import vectors { vec3 }
+import ./segment
 import ./shape { Face, Point, Shape }
 
 // A cell's mapping, taken to be linear around `local`. `gap` runs from there to the query point,
@@ -74,7 +75,7 @@ fn Linear.step_to_face(self, face: Face) -> Step {
   }
 
   // The gap's direction is later used to show that the point is outside. Subtracting would lose
-  // the direction of a tiny gap to rounding, so here and on an edge it comes from cross products.
+  // the direction of a tiny gap to rounding, so it comes from cross products.
   best else Step {
     local: face.origin + face.first * a + face.second * b,
     gap: normal * (gap.dot(normal) / area),
@@ -82,12 +83,8 @@ fn Linear.step_to_face(self, face: Face) -> Step {
 }
 
 fn Linear.step_to_edge(self, start: Point, direction: Point) -> Step {
-  gap = @gap_at(start)
-  edge = @image_of(direction)
-  (progress, length) = (gap.dot(edge), edge.length_squared())
-  if progress <= 0.0 { return Step { local: start, gap } }
-  if progress >= length { return Step { local: start + direction, gap: gap - edge } }
-  Step { local: start + direction * (progress / length), gap: edge.cross(gap).cross(edge) / length }
+  (share, gap) = segment.nearest(@image_of(direction), @gap_at(start))
+  Step { local: start + direction * share, gap }
 }
 
 // Returns the move in space for a move in local coordinates.

@@ -5,6 +5,7 @@
 // out by a straight rung that slides along two opposite edges, the rails. A rung's nearest point
 // has a formula, which leaves only the rung to search for.
 
+import ./segment
 import ./shape { Face, Point }
 
 // A face in space. Its corners go around it, and are measured from the query point. Its first rung
@@ -152,13 +153,13 @@ fn product(first: [F64; 3], second: [F64; 3], third: [F64; 2]) -> [F64; 6] {
 }
 
 fn SweptFace.on_rung(self, b: F64) -> Spot {
-  (a, offset) = nearest_on(@start(b), @rung(b))
-  Spot { a, b, offset }
+  (a, gap) = segment.nearest(@rung(b), -@start(b))
+  Spot { a, b, offset: -gap }
 }
 
 fn SweptFace.on_rail(self, a: F64) -> Spot {
-  (b, offset) = nearest_on(between(@corners[0], @corners[1], a), @rail(a))
-  Spot { a, b, offset }
+  (b, gap) = segment.nearest(@rail(a), -between(@corners[0], @corners[1], a))
+  Spot { a, b, offset: -gap }
 }
 
 // Returns where a rung starts.
@@ -175,16 +176,6 @@ fn SweptFace.rail(self, a: F64) -> Point {
 
 // Unlike `mix`, this keeps the direction of a rung that's shrinking to nothing.
 fn between(from: Point, to: Point, share: F64) -> Point { from * (1.0 - share) + to * share }
-
-// Returns how far along a straight line its nearest point is, from 0 to 1, and that point.
-fn nearest_on(start: Point, line: Point) -> (F64, Point) {
-  (progress, length) = (-start.dot(line), line.length_squared())
-  if progress <= 0.0 { return (0.0, start) }
-  if progress >= length { return (1.0, start + line) }
-
-  // A slope needs the offset's direction, and adding would lose a tiny one's to rounding.
-  (progress / length, line.cross(start).cross(line) / length)
-}
 
 fn nearer(one: Spot, other: Spot) -> Spot {
   if other.offset.length_squared() < one.offset.length_squared() { other } else { one }
