@@ -46,19 +46,24 @@ fn improve_by_halving(patch: Patch, first: Descent, radius: F64, max_iterations:
   claim patch.shape.contains(result.local)
 
   var nearest = first.local, least = first.distance
-  var lead = Lead.of(Piece.whole(patch), first), waiting = Heap<Lead>()
+  var pieces: List<Piece> = [Piece.whole(patch)]
+  var lead = Lead.of(0, pieces[0], first), waiting = Heap<Lead>()
   var iterations_left = max_iterations - first.iterations
   while lead.high_clearance < nearer_share * min(radius, least) and iterations_left > 0 {
     // Memory is bounded, however many iterations are allowed.
-    invariant waiting.size <= max_waiting
+    invariant waiting.size <= max_waiting and pieces.size == waiting.size + 1
+    invariant 0 <= lead.at < pieces.size
+    invariant every other in waiting.items() { 0 <= other.at < pieces.size }
     decreases max_waiting - waiting.size
 
     if waiting.size == max_waiting { break }
-    other = lead.piece.split_off(0.0)
-    for half in [lead.piece, other] {
+    other = pieces[lead.at].split_off(0.0)
+    pieces.push(other)
+    for at in [lead.at, pieces.size - 1] {
+      half = pieces[at]
       descent = half.patch.approach(min(radius, least), descent_limit(max_iterations))
       iterations_left -= descent.iterations
-      waiting.push(Lead.of(half, descent), is_more_promising)
+      waiting.push(Lead.of(at, half, descent), is_more_promising)
       if descent.distance + half.drift < least {
         nearest = patch.shape.confine(half.in_cell.position_at(descent.local))
         least = descent.distance
@@ -71,13 +76,20 @@ fn improve_by_halving(patch: Patch, first: Descent, radius: F64, max_iterations:
   Estimate { local: nearest, distance: least, clearance: max(first.clearance, lead.low_clearance) }
 }
 
-// A piece that has been searched. Rounding leaves its true clearance somewhere between these two.
-// Halving goes by the high one, so that it doesn't chase a gain that may only be rounding.
-data Lead { piece: Piece, low_clearance: F64, high_clearance: F64 }
+// What a descent showed of a piece.
+data Lead {
+  // The piece's place in the list. A piece itself is too large to move around a heap quickly.
+  at: Int,
 
-fn Lead.of(piece: Piece, descent: Descent) -> Lead {
+  // Rounding leaves its true clearance somewhere between these two. Halving goes by the high one,
+  // so that it doesn't chase a gain that may only be rounding.
+  low_clearance: F64,
+  high_clearance: F64,
+}
+
+fn Lead.of(at: Int, piece: Piece, descent: Descent) -> Lead {
   (clearance, rounding) = (descent.clearance, piece.rounding(0.0))
-  Lead { piece, low_clearance: clearance - rounding, high_clearance: clearance + rounding }
+  Lead { at, low_clearance: clearance - rounding, high_clearance: clearance + rounding }
 }
 
 fn is_more_promising(a: Lead, b: Lead) -> Bool { a.high_clearance < b.high_clearance }
