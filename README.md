@@ -19,7 +19,11 @@ fn main() {
   }
 }
 ```
-That prints `cell 0, pressure 22.5`. `stet run demo/main.stet` probes a mesh with all three kinds of cell.
+That prints:
+```text
+cell 0, pressure 22.5
+```
+`stet run demo/main.stet` probes a mesh with all three kinds of cell.
 
 ## Calls
 | Call | What it does |
