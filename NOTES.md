@@ -20,8 +20,6 @@
 - If `locate`'s candidate is beyond the reach, an outside position may still be snapped to another point that's within it. Between 0.9 and 1 reach from the mesh, such a position may be either snapped or missed.
 - Of equally near candidates, the lowest-numbered is returned. Distances count as equal if they differ only by rounding, and by no more than the tolerance. From so far off that rounding hides the tolerance, any of them may be.
 - A point that no cell uses isn't checked, and doesn't affect the default tolerance. A field at the points still has values for it.
-- A tolerance has to be from 1e-150 to 1e50, and `max_iterations` at least 1.
 - One bad position fails the whole of `locate_all` or of a transfer, with a `BadPosition` that holds it. A bad reach is reported first.
 - A coordinate of -0 is exactly at 0, and a value of -0 at a point may be transferred as 0.
-- `blend` panics unless it's given one value for each point, and a location that fits the mesh.
 - What stays in a row goes by each point's whole weight, after a repeated corner's weights are added up. Equal weights leave or stay together, and a weight stays if a lighter one has to, even if the row could do without it.
