@@ -7,6 +7,7 @@ part of cellfind
 const tie_share = 16.0 * F64.epsilon()
 
 fn Mesh.nearest(self, position: Point) -> Location? {
+  claim never panics
   claim terminates
   claim (result is none) == @cells.is_empty()
   claim if result is some(nearest) { @describes(nearest, position) }
@@ -31,6 +32,17 @@ fn Mesh.nearest(self, position: Point) -> Location? {
 }
 
 fn Mesh.nearest_among(self, cells: [Int], position: Point) -> Location? {
+  claim (result is none) == cells.is_empty()
+  claim if result is some(chosen) {
+    cells.has(chosen.cell) and identical(chosen, @nearest_in(chosen.cell, position, F64.infinity()))
+  }
+
+  claim if result is some(chosen) {
+    every cell in cells {
+      @may_prefer(chosen, @nearest_in(cell, position, F64.infinity()))
+    }
+  }
+
   @nearest_of(cells.map(cell => @nearest_in(cell, position, F64.infinity())))
 }
 

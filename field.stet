@@ -33,7 +33,7 @@ fn Field.value_at(self, number: Int, component: Int) -> F64 {
   @values[number * @components + component]
 }
 
-// Blends one component of the field at the points, or returns none if it isn't finite at them all.
+// Blends one component of the field at the points, or returns none if any value isn't finite.
 // The weights only sum to one within rounding, so the blend has to be kept in its values' range.
 fn Field.blend(self, component: Int, points: [Int], weights: [F64]) -> F64? {
   proved require 0 <= component < @components, every point in points { @has(point) }
