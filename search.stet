@@ -256,8 +256,6 @@ proof fn Mesh.boxes_hold_cells(self, position: Point) {
     @tree.has(cell, position) or @is_clear_by(cell, position, @tolerance)
   } by {
     prove identical(@geometry(cell).used_corners(), @corners_of(cell))
-    prove @geometry(cell).bounds(@tolerance).has(position)
-      or @is_clear_by(cell, position, @tolerance)
   }
 }
 
@@ -330,7 +328,6 @@ proof fn Mesh.accepts_at_corner(self, found: Location, position: Point, corner: 
   claim found.local == kind.corners()[corner] and found.distance == 0.0
   claim shape.is_all_on(corner, found.weights)
 
-  prove identical(found.local, kind.corners()[corner])
   shape.corner_has_all_weight(kind, corner)
   prove every other in @corners_of(found.cell) { other.is_finite() } by { prove is_in_range(other) }
   weighting.one_weight_picks_point(corner, found.weights, @corners_of(found.cell), position)

@@ -175,8 +175,6 @@ proof fn square_follows_offset(gap: F64, offset: F64, radius: F64) {
   require is_tolerance(radius), offset.abs() <= 0.95 * radius, follows_offset(gap, offset, radius)
 
   claim gap <= max_size and 0.0 <= gap * gap <= 1.01 * (offset * offset) + 0.013 * (radius * radius)
-
-  prove offset.abs() <= max_size and gap <= max_size
 }
 
 proof fn root_bounds_square(square: F64, radius: F64) {
